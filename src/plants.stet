@@ -1,0 +1,36 @@
+// The plants, which the admin adds.
+import error
+import json { Json }
+import sql { Row }
+import tzdata
+import server/db { Tx }
+import server/http { Created }
+import server/row_ids { Id }
+import server/verbs { Verbs }
+import ./access { Admin, Plants }
+import ./label { Label }
+
+pub fn add_routes(edit router: http.Router<Text>) { router.change("POST /plants", add_plant) }
+
+// A short code, such as "north", that people can type in a filter.
+pub type PlantId = Text
+  where is_plant_id(it), "must be 1 to 40 lower-case letters, digits or hyphens"
+
+fn is_plant_id(text: Str) -> Bool {
+  1 <= text.size <= 40 and text.bytes.all(byte => byte is 'a'..='z' | '0'..='9' | '-')
+}
+
+pub data Plant is Json, Row { id: Id<Plants>, name: Text, time_zone: Text }
+
+data NewPlant is Json { id: PlantId, name: Label, time_zone: Text = "UTC" }
+
+fn add_plant(admin: Admin, edit tx: Tx, new: NewPlant) -> Created<Plant> {
+  _ = error.check_field("time_zone", tzdata.load(new.time_zone), "must be an IANA time zone")
+  added = tx.execute_one<Plant>("""
+    insert into {access.plants_for_admin(admin)} (id, name, time_zone)
+    values ({new.id}, {new.name}, {new.time_zone})
+    on conflict (id) do nothing returning *
+    """)
+
+  Created(added else fail error.conflict("A plant already has that id.", code: "id_taken"))
+}

@@ -1,0 +1,24 @@
+import server/scenarios { anonymous }
+import ./scenes { admin, post_plant, with_server, with_token }
+
+with scenarios
+
+test "the admin adds a plant, once" {
+  with_server(() => {
+    body = `{"id":"north","name":"North Station"}`
+    expect anonymous().post("/plants", body).status() == 401
+    expect with_token("eve", "a guess at the token").post("/plants", body).status() == 401
+    added = admin().post("/plants", body)
+    expect added.status() == 201
+    expect added.body == `{"id":"north","name":"North Station","time_zone":"UTC"}`
+    expect admin().post("/plants", body).status() == 409
+  })
+}
+
+test "a plant needs a plain id and a known time zone" {
+  with_server(() => {
+    for id in ["", "North", "a b", "x".repeat(41)] { expect post_plant(id).status() == 400 }
+    expect post_plant("north", "Mars/Olympus").status() == 400
+    expect post_plant("north", "America/Chicago").status() == 201
+  })
+}

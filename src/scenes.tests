@@ -1,0 +1,25 @@
+// Helpers for tests that run the real server beside an empty database, on a simulated network and
+// clock. The clock starts on 2027-03-01, just after 09:00 UTC.
+import json
+import server/db { Schema }
+import server/scenarios { Reply, TestClient, as_user }
+import server/test_db
+import ./database
+import ./main
+
+pub const admin_token: Str = "the admin's token for tests"
+
+pub fn with_server(scene: fn()) {
+  test_db.run(main.main, database.Migrations.steps, settings: ["ADMIN_TOKEN={admin_token}"], scene)
+}
+
+pub fn with_token(name: Str, token: Str) -> TestClient {
+  as_user(name).with_header("authorization", "Bearer {token}")
+}
+
+pub fn admin() -> TestClient { with_token("admin", admin_token) }
+
+pub fn post_plant(id: Str, time_zone: Str = "UTC") -> Reply {
+  body = json.object().put("id", id).put("name", "Plant {id}").put("time_zone", time_zone)
+  admin().post("/plants", body.finish())
+}
