@@ -1,29 +1,94 @@
 // Who is calling, and which rows they may reach. A statement takes each table from one of these
 // functions, so a handler can't forget whose rows it may use.
+import error
+import json { Json }
 import keys
-import sql
+import sql { Row }
 import server/auth
-import server/http { Staff }
+import server/db { Tx }
+import server/http { SignedIn, Staff }
 import server/row_ids
 import server/tables
+import server/verbs
 
 // ## Callers
 
 // In order of rank, since the library knows a role by its number.
 pub type Role = chemist | corporate | admin
+pub Role is Json
+pub Role is Row
 
 // The library's "staff" is the admin, and not the corporate staff.
 pub type Admin = Staff<Text>
 
+// A migration adds this account.
 const admin_id: Str = "1"
 
-// The admin's token is a setting.
+data Identity is Row { id: Int, role: Role, plant: Text? }
+
+// The admin's token is a setting. Every other is stored, as its hash.
 pub fn sign_in(request: http.SignInRequest, admin_token: keys.Key) -> auth.SignIn<Text> {
   proof = auth.verify_key("ADMIN_TOKEN", request.bearer(), admin_token) catch e {
     return auth.key_unavailable(e)
   }
 
-  auth.by_proof_lookup(proof, _ => :found(copy admin_id, Int(Role.admin)))
+  if proof is not none {
+    return auth.by_proof_lookup(proof, _ => :found(copy admin_id, Int(Role.admin)))
+  }
+
+  auth.by_hash(request.bearer(), hash => {
+    found = Accounts.whole().find_by_token<Identity>("token_hash", hash) else return :unknown
+    :found("{found.id}", Int(found.role))
+  })
+}
+
+// This reads the account in the request's own transaction, since it may have just been removed.
+fn identify(edit tx: Tx, caller: SignedIn<Text>) -> Identity {
+  tx.one<Identity>("select * from {current_accounts()} where id = {caller.id}::int8")
+    else fail error.new(401)
+}
+
+type Reach = one_plant(Text) | every_plant
+
+fn Identity.reach(self) -> Reach {
+  match @role {
+    :chemist => :one_plant(@plant else panic("a constraint gives each chemist a plant"))
+    :corporate | :admin => :every_plant
+  }
+}
+
+// Anyone who is signed in, with the plants that they may see.
+pub check Viewer { reach: Reach }
+
+pub Viewer is verbs.Caller<Text> {
+  checks = ["has an account"]
+
+  fn admit(take by: SignedIn<Text>, _given: (), edit tx: Tx) -> Viewer {
+    Viewer { reach: identify(edit tx, by).reach() }
+  }
+}
+
+// ## Accounts
+
+pub type Accounts {}
+
+Accounts is tables.Shared {
+  name = "account"
+  fixed = ["role", "plant"]
+}
+
+pub Accounts is row_ids.Table {
+  Key = Int
+  fn column() -> row_ids.Column { Accounts.whole().ids_in("id") }
+}
+
+fn current_accounts() -> sql.Writable<Accounts, sql.Everyone> {
+  Accounts.rows().where("removed_at is null")
+}
+
+// This leaves out the admin's own, which can't be removed or given a second token.
+pub fn accounts_for_admin(_: Admin) -> sql.Writable<Accounts, sql.Everyone> {
+  current_accounts().where("role <> 'admin'")
 }
 
 // ## Plants
@@ -40,3 +105,10 @@ pub Plants is row_ids.Table {
 }
 
 pub fn plants_for_admin(_: Admin) -> sql.Writable<Plants, sql.Everyone> { Plants.rows() }
+
+pub fn visible_plants(viewer: Viewer) -> sql.Rows<Plants> {
+  match viewer.reach {
+    :one_plant(plant) => Plants.rows().where("id = {plant}").read_only()
+    :every_plant => Plants.rows().read_only()
+  }
+}

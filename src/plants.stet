@@ -3,14 +3,18 @@ import error
 import json { Json }
 import sql { Row }
 import tzdata
-import server/db { Tx }
+import server/db { Page, Tx }
 import server/http { Created }
+import server/owned
 import server/row_ids { Id }
 import server/verbs { Verbs }
-import ./access { Admin, Plants }
+import ./access { Admin, Plants, Viewer }
 import ./label { Label }
 
-pub fn add_routes(edit router: http.Router<Text>) { router.change("POST /plants", add_plant) }
+pub fn add_routes(edit router: http.Router<Text>) {
+  router.change("POST /plants", add_plant)
+  router.query("GET /plants", list_plants)
+}
 
 // A short code, such as "north", that people can type in a filter.
 pub type PlantId = Text
@@ -33,4 +37,8 @@ fn add_plant(admin: Admin, edit tx: Tx, new: NewPlant) -> Created<Plant> {
     """)
 
   Created(added else fail error.conflict("A plant already has that id.", code: "id_taken"))
+}
+
+fn list_plants(viewer: Viewer, edit tx: Tx, paging: owned.Wanted<100>) -> Page<Plant> {
+  tx.page<Plant>(access.visible_plants(viewer), "id", paging.page())
 }

@@ -1,5 +1,7 @@
 import server/scenarios { anonymous }
-import ./scenes { admin, post_plant, with_server, with_token }
+import ./scenes {
+  add_chemist, add_corporate, set_up_plant, admin, post_plant, with_server, with_token,
+}
 
 with scenarios
 
@@ -20,5 +22,14 @@ test "a plant needs a plain id and a known time zone" {
     for id in ["", "North", "a b", "x".repeat(41)] { expect post_plant(id).status() == 400 }
     expect post_plant("north", "Mars/Olympus").status() == 400
     expect post_plant("north", "America/Chicago").status() == 201
+  })
+}
+
+test "a chemist is shown their own plant, and corporate staff every plant" {
+  with_server(() => {
+    for plant in ["north", "south"] { set_up_plant(plant) }
+    own = add_chemist("ann", "south").get("/plants")
+    expect own.int_at("items.size") == 1 and own.text_at("items.0.id") == "south"
+    expect add_corporate("cy").get("/plants").int_at("items.size") == 2
   })
 }

@@ -23,3 +23,22 @@ pub fn post_plant(id: Str, time_zone: Str = "UTC") -> Reply {
   body = json.object().put("id", id).put("name", "Plant {id}").put("time_zone", time_zone)
   admin().post("/plants", body.finish())
 }
+
+pub fn set_up_plant(id: Str, time_zone: Str = "UTC") {
+  expect post_plant(id, time_zone).status() == 201
+}
+
+fn add_account(name: Str, take fields: json.Writer) -> TestClient {
+  id = admin().post("/accounts", fields.put("name", name).finish()).int_at("id")
+  with_token(name, admin().post("/accounts/{id}/token", "").text_at("token"))
+}
+
+// Their address is their name at example.com.
+pub fn add_chemist(name: Str, plant: Str) -> TestClient {
+  fields = json.object().put("role", "chemist").put("plant", plant)
+  add_account(name, fields.put("email", "{name}@example.com"))
+}
+
+pub fn add_corporate(name: Str) -> TestClient {
+  add_account(name, json.object().put("role", "corporate"))
+}
