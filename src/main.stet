@@ -10,12 +10,14 @@ import server/db { Db }
 import server/http
 import ./access { Role }
 import ./accounts
+import ./bands
 import ./database
 import ./plants
 
 fn add_routes(edit router: http.Router<Text>) {
   plants.add_routes(edit router)
   accounts.add_routes(edit router)
+  bands.add_routes(edit router)
   router.health("/healthz", () => true)
 }
 
