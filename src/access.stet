@@ -68,6 +68,19 @@ pub Viewer is verbs.Caller<Text> {
   }
 }
 
+// A plant's chemist. Nobody else enters samples.
+pub check Chemist { pub readonly id: Int, pub readonly plant: Text }
+
+pub Chemist is verbs.Caller<Text> {
+  checks = ["is a chemist"]
+
+  fn admit(take by: SignedIn<Text>, _given: (), edit tx: Tx) -> Chemist {
+    identity = identify(edit tx, by)
+    :one_plant(plant) = identity.reach() else fail error.forbidden("Only a chemist may do this.")
+    Chemist { id: identity.id, plant }
+  }
+}
+
 // ## Accounts
 
 pub type Accounts {}
@@ -111,4 +124,34 @@ pub fn visible_plants(viewer: Viewer) -> sql.Rows<Plants> {
     :one_plant(plant) => Plants.rows().where("id = {plant}").read_only()
     :every_plant => Plants.rows().read_only()
   }
+}
+
+pub fn own_plant(chemist: Chemist) -> sql.Rows<Plants> {
+  Plants.rows().where("id = {chemist.plant}").read_only()
+}
+
+// ## Samples
+
+pub type Samples {}
+
+Samples is tables.Shared {
+  name = "sample"
+  fixed = ["plant"]
+}
+
+pub Samples is row_ids.Table {
+  Key = Int
+  fn column() -> row_ids.Column { Samples.whole().ids_in("id") }
+}
+
+// Every reply that shows or counts samples starts from these rows.
+pub fn visible_samples(viewer: Viewer) -> sql.Rows<Samples> {
+  match viewer.reach {
+    :one_plant(plant) => Samples.rows().where("plant = {plant}").read_only()
+    :every_plant => Samples.rows().read_only()
+  }
+}
+
+pub fn own_samples(chemist: Chemist) -> sql.Writable<Samples, sql.Everyone> {
+  Samples.rows().restrict_to("plant = {chemist.plant}")
 }

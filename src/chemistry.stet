@@ -10,13 +10,13 @@ pub type MicrogramsPerLitre = Int where 0 <= it <= 1_000_000_000
 // Gauge pressure. The limit is over four times what any drum runs at.
 pub type Kilopascals = Int where 0 <= it <= 100_000
 
-type Hundredths = Decimal(2)
+pub type Hundredths = Decimal(2)
 pub type Thousandths = Decimal(3)
 pub type Ph = Hundredths where 0 <= it <= 14
 pub type RatioLimit = Hundredths where 0 <= it <= 10
 
 // What a chemist measures. Phosphate is as PO4, and not as P.
-pub data Reading {
+pub data Reading is Json, Row {
   sodium_ug_l: MicrogramsPerLitre,
   phosphate_ug_l: MicrogramsPerLitre,
   ph: Ph,

@@ -32,5 +32,35 @@ pub Migrations is db.Schema {
         insert into account (name, role) values ('admin', 'admin')
         """,
     ),
+    // A sample keeps the band that it was judged by. The last constraint works the flag out again
+    // from the row, so no route can store a wrong one.
+    db.step(
+      "create_sample",
+      """
+        create table sample (
+          id bigserial primary key,
+          plant text not null references plant,
+          boiler text not null,
+          taken_at timestamptz not null,
+          date date not null,
+          entered_by bigint not null references account,
+          sodium_ug_l bigint not null,
+          phosphate_ug_l bigint not null,
+          ph numeric(4, 2) not null,
+          pressure_kpa bigint not null,
+          ratio_min numeric(4, 2) not null,
+          ratio_max numeric(4, 2) not null,
+          ph_min numeric(4, 2) not null,
+          ph_max numeric(4, 2) not null,
+          ratio_level text not null,
+          ph_level text not null,
+          out_of_band boolean not null,
+          constraint flag_matches_band check (out_of_band = not (
+            phosphate_ug_l > 0
+            and sodium_ug_l * 94.971
+              between ratio_min * phosphate_ug_l * 22.990 and ratio_max * phosphate_ug_l * 22.990
+            and ph between ph_min and ph_max)))
+        """,
+    ),
   ]
 }

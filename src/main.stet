@@ -13,11 +13,13 @@ import ./accounts
 import ./bands
 import ./database
 import ./plants
+import ./samples
 
 fn add_routes(edit router: http.Router<Text>) {
   plants.add_routes(edit router)
   accounts.add_routes(edit router)
   bands.add_routes(edit router)
+  samples.add_routes(edit router)
   router.health("/healthz", () => true)
 }
 

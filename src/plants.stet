@@ -2,7 +2,9 @@
 import error
 import json { Json }
 import sql { Row }
+import time
 import tzdata
+import zone
 import server/db { Page, Tx }
 import server/http { Created }
 import server/owned
@@ -25,6 +27,13 @@ fn is_plant_id(text: Str) -> Bool {
 }
 
 pub data Plant is Json, Row { id: Id<Plants>, name: Text, time_zone: Text }
+
+fn Plant.zone(self) -> zone.Zone {
+  tzdata.load(@time_zone) else panic("a plant's time zone was checked when it was added")
+}
+
+// The date on the plant's own clocks.
+pub fn Plant.date_at(self, moment: Moment) -> time.Date { @zone().to_local(moment).date }
 
 data NewPlant is Json { id: PlantId, name: Label, time_zone: Text = "UTC" }
 

@@ -42,3 +42,22 @@ pub fn add_chemist(name: Str, plant: Str) -> TestClient {
 pub fn add_corporate(name: Str) -> TestClient {
   add_account(name, json.object().put("role", "corporate"))
 }
+
+// The defaults are in band, with a ratio of 2.479.
+pub data Entry is json.Json {
+  boiler: Text = "B1",
+  taken_at: Text = "2027-03-01T08:00:00Z",
+  sodium_ug_l: Int = 3_000,
+  phosphate_ug_l: Int = 5_000,
+  ph: F64 = 9.4,
+  pressure_kpa: Int = 12_000,
+}
+
+pub fn post_sample(chemist: TestClient, entry: Entry = Entry {}) -> Reply {
+  chemist.post("/samples", json.encode(entry))
+}
+
+// Returns the new sample's id.
+pub fn enter(chemist: TestClient, entry: Entry = Entry {}) -> Int {
+  post_sample(chemist, entry).int_at("id")
+}

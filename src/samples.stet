@@ -1,0 +1,108 @@
+// A chemist enters a sample, and it's judged as it's stored.
+import error
+import format { Flat }
+import json { Json }
+import sql { Row }
+import time { Date }
+import server/db { Tx }
+import server/http { Created }
+import server/row
+import server/row_ids { Id }
+import server/verbs { Verbs }
+import ./access { Chemist, Samples, Viewer }
+import ./chemistry { Band, Level, Reading, Thousandths, Verdict }
+import ./label { Label }
+import ./plants { Plant }
+
+pub fn add_routes(edit router: http.Router<Text>) {
+  router.change("POST /samples", add_sample)
+  router.query("GET /samples/:id", show_sample)
+}
+
+pub data Sample is Row {
+  id: Id<Samples>,
+  plant: Text,
+  boiler: Text,
+  taken_at: Moment,
+  date: Date,  // at the plant
+  entered_by: Int,
+  reading: Reading,
+  verdict: Verdict,
+}
+
+// A sample as a client sees it. It's flat, so that its fields have the names that filters use.
+pub data SampleView {
+  id: Id<Samples>,
+  plant: Text,
+  boiler: Text,
+  taken_at: Moment,
+  date: Date,
+  entered_by: Int,
+  reading: Flat<Reading>,
+  ratio: Thousandths?,
+  band: Flat<Band>,
+  ratio_level: Level,
+  ph_level: Level,
+  out_of_band: Bool,
+}
+
+pub SampleView is Json { writes_null = true }
+
+pub fn Sample.view(self) -> SampleView {
+  SampleView {
+    id: @id,
+    plant: @plant,
+    boiler: @boiler,
+    taken_at: @taken_at,
+    date: @date,
+    entered_by: @entered_by,
+    reading: Flat(@reading),
+    ratio: @reading.shown_ratio(),
+    band: Flat(@verdict.band),
+    ratio_level: @verdict.ratio_level,
+    ph_level: @verdict.ph_level,
+    out_of_band: @verdict.out_of_band,
+  }
+}
+
+data NewSample is Json { boiler: Label, taken_at: Moment, reading: Flat<Reading> }
+
+const earliest_sample = Date { year: 1900, month: 1, day: 1 }
+const allowed_clock_error = 5m
+
+// A mistyped year in the future would keep a flagged sample out of the daily mail until then.
+fn is_possible_time(taken_at: Moment, now: Moment) -> Bool {
+  earliest_sample.start_of_day() <= taken_at <= now + allowed_clock_error
+}
+
+fn add_sample(chemist: Chemist, edit tx: Tx, new: NewSample) -> Created<SampleView> {
+  taken_at = error.check_field(
+    "taken_at",
+    if is_possible_time(new.taken_at, Clock.now()) { some(new.taken_at) } else { none },
+    "can't be in the future, or before 1900",
+  )
+
+  plant = row.required(tx.one<Plant>("select * from {access.own_plant(chemist)}"))
+  reading = new.reading.value
+  Verdict { band, ratio_level, ph_level, out_of_band } = chemistry.judge(reading)
+  added = tx.execute_one<Sample>("""
+    insert into {access.own_samples(chemist)} (
+      plant, boiler, taken_at, date, entered_by,
+      sodium_ug_l, phosphate_ug_l, ph, pressure_kpa,
+      ratio_min, ratio_max, ph_min, ph_max,
+      ratio_level, ph_level, out_of_band)
+    values (
+      {chemist.plant}, {new.boiler}, {taken_at}, {plant.date_at(taken_at)}, {chemist.id},
+      {reading.sodium_ug_l}, {reading.phosphate_ug_l}, {reading.ph}, {reading.pressure_kpa},
+      {band.ratio_min}, {band.ratio_max}, {band.ph_min}, {band.ph_max},
+      {ratio_level}, {ph_level}, {out_of_band})
+    returning *
+    """)
+
+  Created(row.required(added).view())
+}
+
+// Another plant's sample gets 404, as if it didn't exist.
+fn show_sample(viewer: Viewer, edit tx: Tx, id: Id<Samples>) -> SampleView {
+  error.found(tx.find<Sample>(access.visible_samples(viewer), id)).view()
+}

@@ -1,0 +1,127 @@
+import tasks
+import server/scenarios { TestClient }
+import server/test_db
+import ./scenes {
+  Entry, add_chemist, add_corporate, admin, enter, post_sample, set_up_plant, with_server,
+}
+
+with scenarios
+
+fn north_chemist(time_zone: Str = "UTC") -> TestClient {
+  set_up_plant("north", time_zone)
+  add_chemist("ann", "north")
+}
+
+fn stored_count() -> Size { test_db.rows("select id from sample").size }
+
+test "a sample comes back with its ratio, its band and its flag" {
+  with_server(() => {
+    ann = north_chemist()
+    added = post_sample(ann, Entry { sodium_ug_l: 3_600 })
+    expect added.status() == 201
+    expect added.body
+      == `{"id":1,"plant":"north","boiler":"B1","taken_at":"2027-03-01T08:00:00.000Z",`
+        + `"date":"2027-03-01","entered_by":2,"sodium_ug_l":3600,"phosphate_ug_l":5000,`
+        + `"ph":9.40,"pressure_kpa":12000,"ratio":2.974,"ratio_min":2.30,"ratio_max":2.80,`
+        + `"ph_min":9.10,"ph_max":9.90,"ratio_level":"high","ph_level":"within","out_of_band":true}`
+    expect ann.get("/samples/1").body == added.body
+  })
+}
+
+test "readings at the edges are stored with the right flag" {
+  with_server(() => {
+    ann = north_chemist()
+    most = 1_000_000_000
+    cases = [
+      (Entry { sodium_ug_l: 64_372, phosphate_ug_l: 94_971 }, "2.800", "false"),
+      (Entry { sodium_ug_l: 64_373, phosphate_ug_l: 94_971 }, "2.800", "true"),
+      (Entry { ph: 9.9, pressure_kpa: 13_999 }, "2.479", "false"),
+      (Entry { ph: 9.9, pressure_kpa: 14_000 }, "2.479", "true"),
+      (Entry { phosphate_ug_l: 0 }, "null", "true"),
+      (Entry { sodium_ug_l: 0, ph: 0.0, pressure_kpa: 0 }, "0.000", "true"),
+      (Entry { sodium_ug_l: most, phosphate_ug_l: most, ph: 14.0 }, "4.131", "true"),
+      (Entry { sodium_ug_l: most, phosphate_ug_l: 1 }, "4130969986.951", "true"),
+    ]
+
+    for (entry, ratio, flag) in cases {
+      stored = ann.get("/samples/{enter(ann, entry)}")
+      expect stored.json_at("ratio") == ratio and stored.json_at("out_of_band") == flag
+    }
+  })
+}
+
+test "an impossible sample is refused" {
+  with_server(() => {
+    ann = north_chemist()
+    entries = [
+      Entry { sodium_ug_l: -1 },
+      Entry { phosphate_ug_l: 1_000_000_001 },
+      Entry { ph: 14.01 },
+      Entry { ph: 9.904 },  // Rounding it would move it into the band.
+      Entry { pressure_kpa: -1 },
+      Entry { boiler: "" },
+      Entry { taken_at: "2027-03-01T09:10:00Z" },
+      Entry { taken_at: "9999-12-31T23:59:59Z" },
+      Entry { taken_at: "0000-01-01T00:00:00Z" },
+      Entry { taken_at: "2027-03-01T08:00:00" },
+    ]
+
+    for entry in entries { expect post_sample(ann, entry).status() == 400 }
+    for extra in [`"plant":"south"`, `"out_of_band":false`] {
+      body = json.encode(Entry {}).replace(`"boiler"`, extra + `,"boiler"`)
+      expect ann.post("/samples", body).status() == 400
+    }
+
+    expect stored_count() == 0
+  })
+}
+
+test "a sample's date is the date at its plant" {
+  with_server(() => {
+    ann = north_chemist("America/Chicago")
+    expect post_sample(ann, Entry { taken_at: "2027-03-01T05:59:59Z" }).text_at("date")
+      == "2027-02-28"
+    expect post_sample(ann, Entry { taken_at: "2027-03-01T06:00:00Z" }).text_at("date")
+      == "2027-03-01"
+  })
+}
+
+test "only chemists enter samples, and another plant's chemist can't read one" {
+  with_server(() => {
+    (ann, cy) = (north_chemist(), add_corporate("cy"))
+    set_up_plant("south")
+    id = enter(ann)
+    expect post_sample(cy).status() == 403 and post_sample(admin()).status() == 403
+    expect cy.get("/samples/{id}").status() == 200
+    expect add_chemist("al", "north").get("/samples/{id}").status() == 200
+    expect add_chemist("bo", "south").get("/samples/{id}").status() == 404
+  })
+}
+
+test "samples that are entered at once are all kept" {
+  with_server(() => {
+    chemists = [north_chemist(), add_chemist("al", "north")]
+    statuses = tasks.map_index(6, i => post_sample(chemists[i % 2]).status())
+    expect statuses.all(status => status == 201) and stored_count() == 6
+  })
+}
+
+test "a retry doesn't store a sample twice, even if a reply is lost" {
+  with_server(() => {
+    ann = north_chemist().with_header("idempotency-key", "k")
+    _ = simulate(only: [:lost_reply], () => post_sample(ann))
+    expect post_sample(ann).status() == 201 and stored_count() == 1
+  })
+}
+
+test "the database refuses a flag that doesn't match the row" {
+  with_server(() => {
+    _ = enter(north_chemist())
+    with db.Pool = db.new_pool(), db.Db = test_db.of_scene() {
+      db.transaction(tx => tx.execute("update sample set ph = 9.90"))
+      expect db.transaction(tx => tx.execute("update sample set ph = 9.91")) fails _
+      expect db.transaction(tx => tx.execute("update sample set sodium_ug_l = 3600")) fails _
+      expect db.transaction(tx => tx.execute("update sample set out_of_band = true")) fails _
+    }
+  })
+}
