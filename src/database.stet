@@ -62,5 +62,14 @@ pub Migrations is db.Schema {
             and ph between ph_min and ph_max)))
         """,
     ),
+    db.step(
+      "index_sample_queries",
+      """
+        create index sample_by_time on sample (taken_at, id);
+        create index sample_by_date on sample (date, id);
+        create index sample_by_plant on sample (plant, taken_at, id);
+        create index sample_by_boiler on sample (plant, boiler, taken_at, id)
+        """,
+    ),
   ]
 }

@@ -13,6 +13,7 @@ import ./accounts
 import ./bands
 import ./database
 import ./plants
+import ./queries
 import ./samples
 
 fn add_routes(edit router: http.Router<Text>) {
@@ -20,6 +21,7 @@ fn add_routes(edit router: http.Router<Text>) {
   accounts.add_routes(edit router)
   bands.add_routes(edit router)
   samples.add_routes(edit router)
+  queries.add_routes(edit router)
   router.health("/healthz", () => true)
 }
 

@@ -1,0 +1,79 @@
+// Filters, sorts, pages and counts the samples that a caller may see.
+import filters
+import json { Json }
+import server/db { Page, Tx }
+import server/db_query { Query, column }
+import server/http
+import server/owned
+import server/row
+import server/verbs { Verbs }
+import ./access { Viewer }
+import ./samples { Sample, SampleView }
+
+pub fn add_routes(edit router: http.Router<Text>) {
+  router.query("GET /samples", list_samples)
+  router.query("GET /samples/count", count_samples)
+}
+
+// The ratio isn't a field, since a filter on the rounded one could disagree with the flag. Clients
+// use `ratio_level`.
+fn sample_table(viewer: Viewer) -> db_query.Table {
+  db_query.table(
+    access.visible_samples(viewer),
+    fields: [
+      column("id", :int),
+      column("plant", :text),
+      column("boiler", :text),
+      column("taken_at", :time),
+      column("date", :date),
+      column("entered_by", :int),
+      column("sodium_ug_l", :int),
+      column("phosphate_ug_l", :int),
+      column("ph", :decimal),
+      column("pressure_kpa", :int),
+      column("ratio_min", :decimal),
+      column("ratio_max", :decimal),
+      column("ph_min", :decimal),
+      column("ph_max", :decimal),
+      column("ratio_level", :text),
+      column("ph_level", :text),
+      column("out_of_band", :bool),
+    ],
+    rule: filters.everything(),  // The rows are already only the viewer's.
+  )
+}
+
+const newest_first: Str = "-taken_at"
+
+// Fails with a 400 that says what's wrong with the filter or the sort order. Either may be blank.
+pub fn build(viewer: Viewer, filter: Str, sort: Str = "") -> Query {
+  db_query.build(
+    "samples",
+    if filter.is_blank() { filters.everything() } else { filters.parse(filter) },
+    filters.parse_sort(if sort.is_blank() { newest_first } else { sort }),
+    _ => sample_table(viewer),
+  )
+}
+
+pub type Paging = owned.Wanted<200>
+
+pub fn page(edit tx: Tx, query: Query, paging: Paging) -> Page<SampleView> {
+  found = query.page_in<Sample>(edit tx, paging.page())
+  Page { items: found.items.map(sample => sample.view()), next: found.next }
+}
+
+pub data Count is Json { count: Int }
+
+pub fn count(edit tx: Tx, query: Query) -> Count {
+  Count { count: row.required(tx.one<Int>(query.select_count())) }
+}
+
+data Wanted is http.Query { filter: Text = "", sort: Text = "" }
+
+fn list_samples(viewer: Viewer, edit tx: Tx, wanted: Wanted, paging: Paging) -> Page<SampleView> {
+  page(edit tx, build(viewer, wanted.filter, wanted.sort), paging)
+}
+
+fn count_samples(viewer: Viewer, edit tx: Tx, wanted: Wanted) -> Count {
+  count(edit tx, build(viewer, wanted.filter))
+}
