@@ -58,13 +58,13 @@ fn Identity.reach(self) -> Reach {
 }
 
 // Anyone who is signed in, with the plants that they may see.
-pub check Viewer { reach: Reach }
+pub check Viewer { owner: auth.Owner, reach: Reach }
 
 pub Viewer is verbs.Caller<Text> {
   checks = ["has an account"]
 
   fn admit(take by: SignedIn<Text>, _given: (), edit tx: Tx) -> Viewer {
-    Viewer { reach: identify(edit tx, by).reach() }
+    Viewer { owner: by.owner(), reach: identify(edit tx, by).reach() }
   }
 }
 
@@ -155,3 +155,19 @@ pub fn visible_samples(viewer: Viewer) -> sql.Rows<Samples> {
 pub fn own_samples(chemist: Chemist) -> sql.Writable<Samples, sql.Everyone> {
   Samples.rows().restrict_to("plant = {chemist.plant}")
 }
+
+// ## Saved searches
+
+pub type Searches {}
+
+Searches is tables.OfMember {
+  name = "search"
+  member_column = "account_id"
+}
+
+pub Searches is row_ids.Table {
+  Key = Int
+  fn column() -> row_ids.Column { Searches.whole().ids_in("id") }
+}
+
+pub fn own_searches(viewer: Viewer) -> sql.Writable<Searches> { Searches.writable(viewer.owner) }

@@ -71,5 +71,17 @@ pub Migrations is db.Schema {
         create index sample_by_boiler on sample (plant, boiler, taken_at, id)
         """,
     ),
+    db.step(
+      "create_search",
+      """
+        create table search (
+          id bigserial primary key,
+          account_id bigint not null references account,
+          name text not null,
+          filter text not null,
+          sort text not null,
+          unique (account_id, name))
+        """,
+    ),
   ]
 }

@@ -15,6 +15,7 @@ import ./database
 import ./plants
 import ./queries
 import ./samples
+import ./searches
 
 fn add_routes(edit router: http.Router<Text>) {
   plants.add_routes(edit router)
@@ -22,6 +23,7 @@ fn add_routes(edit router: http.Router<Text>) {
   bands.add_routes(edit router)
   samples.add_routes(edit router)
   queries.add_routes(edit router)
+  searches.add_routes(edit router)
   router.health("/healthz", () => true)
 }
 

@@ -71,3 +71,8 @@ pub fn ids_on_all_pages(client: TestClient, path: Str) -> List<Int> {
     after = page.at("next").opt_text() else return ids
   }
 }
+
+pub fn post_search(client: TestClient, name: Str, filter: Str, sort: Str = "") -> Reply {
+  body = json.object().put("name", name).put("filter", filter).put("sort", sort)
+  client.post("/searches", body.finish())
+}
