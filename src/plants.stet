@@ -28,7 +28,7 @@ fn is_plant_id(text: Str) -> Bool {
 
 pub data Plant is Json, Row { id: Id<Plants>, name: Text, time_zone: Text }
 
-fn Plant.zone(self) -> zone.Zone {
+pub fn Plant.zone(self) -> zone.Zone {
   tzdata.load(@time_zone) else panic("a plant's time zone was checked when it was added")
 }
 
