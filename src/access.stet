@@ -7,6 +7,7 @@ import sql { Row }
 import server/auth
 import server/db { Tx }
 import server/http { SignedIn, Staff }
+import server/jobs_sql
 import server/row_ids
 import server/tables
 import server/verbs
@@ -171,3 +172,22 @@ pub Searches is row_ids.Table {
 }
 
 pub fn own_searches(viewer: Viewer) -> sql.Writable<Searches> { Searches.writable(viewer.owner) }
+
+// ## The daily digest
+// It has no caller, so package.stet lets only digests.stet use these.
+
+pub fn digest_times() -> jobs_sql.Times<Plants, tables.Nobody> {
+  jobs_sql.times(Plants.whole(), "digest_due_at", key: "id")
+}
+
+pub fn plant_for_digest(plant: Str) -> sql.Writable<Plants, sql.Everyone> {
+  Plants.rows().where("id = {plant}")
+}
+
+pub fn chemists_for_digest(plant: Str) -> sql.Rows<Accounts> {
+  current_accounts().where("role = 'chemist' and plant = {plant}").read_only()
+}
+
+pub fn flagged_for_digest(plant: Str) -> sql.Writable<Samples, sql.Everyone> {
+  Samples.rows().where("out_of_band and plant = {plant}")
+}

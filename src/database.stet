@@ -1,6 +1,7 @@
 // The tables.
 import server/db
 import server/idempotency_sql
+import server/jobs_sql
 
 pub type Migrations {}
 
@@ -81,6 +82,17 @@ pub Migrations is db.Schema {
           filter text not null,
           sort text not null,
           unique (account_id, name))
+        """,
+    ),
+    jobs_sql.create_calls_table,
+    // A flagged sample's `digest_date` says which of its plant's digests it's in, once it's in one.
+    db.step(
+      "add_digests",
+      """
+        alter table plant add column digest_due_at timestamptz not null default now();
+        create index plant_by_digest_time on plant (digest_due_at, id);
+        alter table sample add column digest_date date check (digest_date >= date);
+        create index flagged_by_digest on sample (plant, digest_date, date) where out_of_band
         """,
     ),
   ]

@@ -4,27 +4,39 @@
 import cores
 import keys
 import settings
+import smtp
 import system
 import server/config
 import server/db { Db }
 import server/http
+import server/mail
 import ./access { Role }
 import ./accounts
 import ./bands
 import ./database
+import ./digests
 import ./plants
 import ./queries
 import ./samples
 import ./searches
 
-fn add_routes(edit router: http.Router<Text>) {
+fn add_routes(edit router: http.Router<Text>, relay: mail.Relay, sender: smtp.Address) {
+  from relay
+
   plants.add_routes(edit router)
   accounts.add_routes(edit router)
   bands.add_routes(edit router)
   samples.add_routes(edit router)
   queries.add_routes(edit router)
   searches.add_routes(edit router)
+  router.background(digests.queue_when_due)
+  router.background(() => digests.send_queued(relay, sender))
   router.health("/healthz", () => true)
+}
+
+fn open_relay() -> mail.Relay {
+  relay = mail.relay("SMTP")
+  if settings.has("SMTP_LOGIN") { relay.with_login_from_env("SMTP_LOGIN") } else { relay }
 }
 
 // HOSTS lists the names that the server answers to, and DATABASE_URL names the database.
@@ -37,6 +49,9 @@ fn main() {
     fail config.invalid("ADMIN_TOKEN", "it's under 16 bytes, so it could be guessed")
   }
 
+  sender = settings.parsed("MAIL_FROM", smtp.Address.parse, "an email address")
+    else fail config.invalid("MAIL_FROM", "it isn't set")
+  relay = open_relay()
   http_config = http.Config { max_body: 65_536, staff_role: Int(Role.admin) }
 
   // Check the settings first, since a migration can't be undone.
@@ -57,7 +72,7 @@ fn main() {
         http_config,
         request => access.sign_in(request, admin_token),
         http.json_errors,
-        add_routes,
+        router => add_routes(edit router, relay, sender),
       )
     }
   })

@@ -35,13 +35,24 @@ pub fn Plant.zone(self) -> zone.Zone {
 // The date on the plant's own clocks.
 pub fn Plant.date_at(self, moment: Moment) -> time.Date { @zone().to_local(moment).date }
 
+// This leaves the night shift time to enter the last samples of the day before.
+const digest_time = time.TimeOfDay { hour: 6, minute: 0, second: 0, ms: 0 }
+
+// It's always on a later date than `now` is, so that no date gets two digests.
+pub fn next_digest_time(clocks: zone.Zone, now: Moment) -> Moment {
+  tomorrow = clocks.to_local(now).date.plus_days(1) else panic("it's before the year 9999")
+  match clocks.to_moment(zone.LocalTime { date: tomorrow, time: digest_time }) {
+    :unique(moment) | :ambiguous(moment, _) | :skipped(_, moment) => moment
+  }
+}
+
 data NewPlant is Json { id: PlantId, name: Label, time_zone: Text = "UTC" }
 
 fn add_plant(admin: Admin, edit tx: Tx, new: NewPlant) -> Created<Plant> {
-  _ = error.check_field("time_zone", tzdata.load(new.time_zone), "must be an IANA time zone")
+  clocks = error.check_field("time_zone", tzdata.load(new.time_zone), "must be an IANA time zone")
   added = tx.execute_one<Plant>("""
-    insert into {access.plants_for_admin(admin)} (id, name, time_zone)
-    values ({new.id}, {new.name}, {new.time_zone})
+    insert into {access.plants_for_admin(admin)} (id, name, time_zone, digest_due_at)
+    values ({new.id}, {new.name}, {new.time_zone}, {next_digest_time(clocks, Clock.now())})
     on conflict (id) do nothing returning *
     """)
 

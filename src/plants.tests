@@ -33,3 +33,18 @@ test "a chemist is shown their own plant, and corporate staff every plant" {
     expect add_corporate("cy").get("/plants").int_at("items.size") == 2
   })
 }
+
+test "the next digest is at six the next morning, even when the clocks change" {
+  cases = [
+    ("UTC", "2027-03-01T03:00:00Z", "2027-03-02T06:00:00Z"),
+    ("America/Chicago", "2027-03-13T12:00:00Z", "2027-03-14T11:00:00Z"),
+    ("America/Chicago", "2027-11-06T11:00:00Z", "2027-11-07T12:00:00Z"),
+    ("Pacific/Kiritimati", "2027-03-01T16:00:00Z", "2027-03-02T16:00:00Z"),
+  ]
+
+  for (name, now, expected) in cases {
+    clocks = tzdata.load(name) else panic("that's a zone")
+    next = next_digest_time(clocks, time.parse(now) else panic("that's a time"))
+    expect some(next) == time.parse(expected)
+  }
+}

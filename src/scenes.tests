@@ -2,7 +2,7 @@
 // clock. The clock starts on 2027-03-01, just after 09:00 UTC.
 import json
 import server/db { Schema }
-import server/scenarios { Reply, TestClient, as_user }
+import server/scenarios { Reply, TestClient, as_user, mail_relay_address }
 import server/test_db
 import ./database
 import ./main
@@ -10,7 +10,10 @@ import ./main
 pub const admin_token: Str = "the admin's token for tests"
 
 pub fn with_server(scene: fn()) {
-  test_db.run(main.main, database.Migrations.steps, settings: ["ADMIN_TOKEN={admin_token}"], scene)
+  token = "ADMIN_TOKEN={admin_token}"
+  relay = "SMTP={mail_relay_address("smtp")}"
+  settings: [Str; 3] = [token, relay, "MAIL_FROM=records@example.com"]
+  test_db.run(main.main, database.Migrations.steps, settings: settings, scene)
 }
 
 pub fn with_token(name: Str, token: Str) -> TestClient {
