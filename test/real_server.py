@@ -1,0 +1,132 @@
+#!/usr/bin/env python3
+"""Runs the built server. Chemists enter samples at the same time, and every answer is compared with
+one that's worked out here in exact fractions. Then it sends the largest and oddest requests."""
+import json, os, random, subprocess, time, urllib.error, urllib.parse, urllib.request
+from concurrent.futures import ThreadPoolExecutor
+from fractions import Fraction
+
+ADMIN = "an admin token for this script"
+PLANTS = ["north", "south", "east"]
+SODIUM, PHOSPHATE = Fraction("22.990"), Fraction("94.971")
+opener = urllib.request.build_opener(urllib.request.ProxyHandler({}))
+
+
+def call(token, path, body=None, status=200, **query):
+    request = urllib.request.Request(
+        os.environ["URL"] + path + "?" + urllib.parse.urlencode(query),
+        data=None if body is None else json.dumps(body).encode(),
+        headers={"authorization": "Bearer " + token, "content-type": "application/json"},
+    )
+    try:
+        reply = opener.open(request, timeout=60)
+    except urllib.error.HTTPError as refusal:
+        reply = refusal
+    text = reply.read()
+    assert reply.status == status, (path, str(query)[:200], reply.status, text[:300])
+    return json.loads(text, parse_float=Fraction)
+
+
+def wait_until_up():
+    for _ in range(600):
+        try:
+            return call(ADMIN, "/plants")
+        except OSError:
+            time.sleep(0.1)
+    raise SystemExit("the server didn't start")
+
+
+def add_account(**fields):
+    added = call(ADMIN, "/accounts", fields, 201)
+    return call(ADMIN, f"/accounts/{added['id']}/token", {}, 201)["token"]
+
+
+def near_a_limit(rng, brackets):
+    bracket = rng.choice(brackets)
+    band = bracket["band"]
+    phosphate = rng.choice([94_971, rng.randint(1, 20_000), rng.randint(1, 10**9)])
+    ratio = rng.choice([band["ratio_min"], band["ratio_max"]])
+    ph = rng.choice([band["ph_min"], band["ph_max"]]) + Fraction(rng.randint(-1, 1), 100)
+    return {
+        "boiler": f"B{rng.randint(1, 4)}",
+        "taken_at": f"2020-01-{rng.randint(1, 28):02}T08:00:00Z",
+        "sodium_ug_l": max(0, int(ratio * phosphate / PHOSPHATE * SODIUM) + rng.randint(-1, 1)),
+        "phosphate_ug_l": phosphate,
+        "ph": float(ph),
+        "pressure_kpa": max(0, bracket["from_kpa"] + rng.randint(-1, 1)),
+    }
+
+
+def check_verdict(entry, reply, brackets):
+    band = [each["band"] for each in brackets if each["from_kpa"] <= entry["pressure_kpa"]][-1]
+    ratio = (entry["sodium_ug_l"] / SODIUM) / (entry["phosphate_ug_l"] / PHOSPHATE)
+    ph = Fraction(str(entry["ph"]))
+    is_inside = band["ratio_min"] <= ratio <= band["ratio_max"] and band["ph_min"] <= ph <= band["ph_max"]
+    assert reply["out_of_band"] == (not is_inside), (entry, reply)
+    assert reply["ratio"] == Fraction(int(ratio * 1000 + Fraction(1, 2)), 1000), (entry, reply)
+
+
+def check_list(token, expected, filter):
+    found, after = [], ""
+    while after is not None:
+        page = call(token, "/samples", filter=filter, sort="boiler,-date", after=after)
+        found += page["items"]
+        after = page.get("next")
+    newest_first = sorted(expected, key=lambda each: (each["date"], each["id"]), reverse=True)
+    assert found == sorted(newest_first, key=lambda each: each["boiler"])
+    assert call(token, "/samples/count", filter=filter)["count"] == len(expected)
+
+
+def check_largest_requests(token, total):
+    def id_is_any_of(count):
+        return " or ".join(f"id = {n}" for n in range(-count, 0))
+
+    assert call(token, "/samples/count", filter="not (" + id_is_any_of(490) + ")")["count"] == total
+    assert call(token, "/samples/count", filter="date >= 0001-01-01")["count"] == total
+    assert call(token, "/samples/count", filter="ph < 1" + "0" * 100)["count"] == total
+    for filter in [id_is_any_of(600), "(" * 5_000 + "true" + ")" * 5_000, 'boiler = "\0"']:
+        call(token, "/samples", status=400, filter=filter)
+
+    longest = {"name": "é" * 100, "filter": id_is_any_of(300).ljust(4_000)}
+    saved = call(token, "/searches", longest, 201)
+    assert call(token, f"/searches/{saved['id']}/count")["count"] == 0
+    call(token, "/searches", {"name": "Too long", "filter": " " * 4_001}, 400)
+    call(token, "/searches", {"name": "Too large", "filter": " " * 70_000}, 413)
+
+
+def check_server():
+    wait_until_up()
+    chemists = {}
+    for plant in PLANTS:
+        call(ADMIN, "/plants", {"id": plant, "name": plant.title()}, 201)
+        chemists[plant] = add_account(name=plant, role="chemist", plant=plant, email="a@example.com")
+    corporate = add_account(name="Cy", role="corporate")
+    brackets = call(corporate, "/bands")
+
+    def enter(seed):
+        rng = random.Random(seed)
+        plant, entry = rng.choice(PLANTS), near_a_limit(rng, brackets)
+        reply = call(chemists[plant], "/samples", entry, 201)
+        assert reply["plant"] == plant
+        check_verdict(entry, reply, brackets)
+        return reply
+
+    with ThreadPoolExecutor(8) as pool:
+        samples = list(pool.map(enter, range(3_000)))
+
+    flagged = [each for each in samples if each["out_of_band"]]
+    assert 0 < len(flagged) < len(samples)
+    check_list(corporate, samples, "")
+    for plant, token in chemists.items():
+        check_list(token, [each for each in flagged if each["plant"] == plant], "out_of_band")
+    check_largest_requests(corporate, len(samples))
+
+
+settings = {"ADMIN_TOKEN": ADMIN, "SMTP": "log", "MAIL_FROM": "records@example.com"}
+with open("server.log", "w") as log:
+    server = subprocess.Popen([os.environ["PROGRAM"]], env=os.environ | settings, stdout=log, stderr=log)
+try:
+    check_server()
+finally:
+    server.terminate()
+    server.wait()
+assert server.returncode == 0
