@@ -11,6 +11,8 @@
 4. **Should a flagged sample that's entered after its day's mail be mailed?** Read strictly, SPEC.md
    would never mail it. Here it goes in the next mail, under its own heading.
 5. **May a sample be corrected?** SPEC.md doesn't say, so here none can be changed or deleted.
+6. **Which account does an engineer get?** SPEC.md names only chemists and corporate staff. Here an
+   engineer gets one of those two, so there's no read-only account for a single plant.
 
 ## Rules that must always hold
 
@@ -20,7 +22,29 @@
    higher bracket's. More pressure never gives a wider band.
 4. As a chemist, I never see, count or add another plant's samples, and no other plant's chemist
    sees mine. Corporate staff see every plant.
-5. Each flagged sample of my plant reaches me in one daily mail, even after an outage, and nobody
-   outside the plant is mailed it.
+5. Each flagged sample of my plant is listed or counted in one day's mail, even after an outage, and
+   nobody outside the plant is mailed it.
 6. A sample that was accepted is kept as I entered it, and a retry with the same idempotency key
    doesn't store it twice.
+
+## Other rules
+
+- A sample keeps the band that it was judged by. Changing the brackets only affects later samples.
+- Concentrations are 0 to 1,000,000,000 µg/L, and pressure is a whole number of kPa up to 100,000.
+- pH is 0 to 14. One with more than two decimal places is refused, and never rounded.
+- `taken_at` needs an offset from UTC, and can't be before 1900 or over five minutes ahead.
+- A boiler is just a name on a sample, and "b1" isn't "B1". Like any name, it's one line of up to 100
+  characters, with no space at either end.
+- A plant's id is up to 40 lower-case letters, digits or hyphens. A plant can't be changed or removed.
+- Nor can an account be changed, so remove it and add another. Its samples stay.
+- Another plant's sample, or someone else's saved search, gets 404.
+- Samples that a sort order leaves tied go by id, in the direction of its last field.
+- A page has up to 200 samples, or 100 of anything else.
+- An account may save 200 searches, each with its own name and a filter of up to 4,000 bytes.
+- A plant's first mail is the morning after it's added. One that's overdue when the server starts is
+  sent at once.
+- Each of a plant's chemists gets their own copy, unless they're removed before it's sent. While a
+  plant has no chemist, its flagged samples wait for the next one.
+- A mail lists up to 1,000 samples, with the latest dates first, and says how many more there are.
+- A mail is retried until the relay takes it or refuses it outright. A refusal is logged, and that
+  copy is given up. A crash just after the relay takes a mail can send the same one again.

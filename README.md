@@ -1,3 +1,87 @@
 # Phosphate Control Records
 
-An HTTP service on Postgres that stores boiler water tests for many plants. See SPEC.md.
+An HTTP service on Postgres that stores boiler water tests for many plants. It flags each sample whose sodium-to-phosphate ratio or pH is outside the band for its drum pressure, answers filtered and sorted queries, and mails each plant's chemists the previous day's flagged samples.
+
+**The bands are stand-ins,** since SPEC.md gives none. Have a chemist confirm or replace `brackets` in src/chemistry.stet before real use. NOTES.md has the other open questions.
+
+| Drum pressure, kPa gauge | Na:PO4 molar ratio | pH |
+|-|-|-|
+| under 6,000 | 2.20 to 3.00 | 9.00 to 10.50 |
+| 6,000 to 9,999 | 2.30 to 2.90 | 9.10 to 10.20 |
+| 10,000 to 13,999 | 2.30 to 2.80 | 9.10 to 9.90 |
+| 14,000 to 17,999 | 2.40 to 2.70 | 9.10 to 9.70 |
+| 18,000 and over | 2.40 to 2.60 | 9.20 to 9.50 |
+
+The ratio is (sodium / 22.990) / (phosphate / 94.971), with phosphate measured as PO4.
+
+## Running it
+
+Postgres 14 or later has to be installed. This builds the server, and runs it on a development database, with mail printed to the log:
+
+    export ADMIN_TOKEN=$(openssl rand -hex 16) SMTP=log MAIL_FROM=records@example.com
+    stet build
+    kit/bin/with-database tmp/main &
+
+| Setting | |
+|-|-|
+| `ADMIN_TOKEN` | The admin's bearer token, of at least 16 bytes |
+| `DATABASE_URL` | The database, which several copies may share. The server creates its tables |
+| `SMTP`, `SMTP_LOGIN` | A TLS mail relay as `host:port`, and if it needs one, a login as `user:password@host` |
+| `MAIL_FROM` | The address that mail comes from |
+| `HOST`, `PORT`, `HOSTS` | Where it listens, which is 127.0.0.1:8080 by default, and the names that it answers to |
+
+Add a plant and its chemist, enter a sample, and look for upsets:
+
+    as() { curl -sS -H "Authorization: Bearer $1" "127.0.0.1:8080$2" "${@:3}"; echo; }
+    as $ADMIN_TOKEN /plants --json '{"id":"north","name":"North Station","time_zone":"America/Chicago"}'
+    as $ADMIN_TOKEN /accounts --json '{"role":"chemist","name":"Ann","plant":"north","email":"ann@example.com"}'
+    ANN=$(as $ADMIN_TOKEN /accounts/2/token -X POST | cut -d'"' -f4)
+
+    as $ANN /samples --json '{"boiler":"B1","taken_at":"2026-03-01T08:00:00-06:00",
+      "sodium_ug_l":3600,"phosphate_ug_l":5000,"ph":9.4,"pressure_kpa":12000}'
+    as $ANN /samples -G -d sort=boiler,-date --data-urlencode 'filter=out_of_band and date >= 2026-03-01'
+    as $ANN /searches --json '{"name":"B1 upsets","filter":"out_of_band and boiler = \"B1\""}'
+    as $ANN /searches/1/count
+
+## The API
+
+| Route | Who | |
+|-|-|-|
+| `POST /plants` | admin | `id`, `name`, and a `time_zone`, which is UTC by default |
+| `POST /accounts` | admin | `name`, and a `role` of `corporate` or `chemist`. A chemist has a `plant` and an `email` |
+| `GET /accounts`, `DELETE /accounts/:id` | admin | |
+| `POST /accounts/:id/token` | admin | A new token, which ends the last one |
+| `POST /samples` | chemist | Adds a sample to their plant. Send an `idempotency-key` header to make a retry safe |
+| `GET /samples`, `GET /samples/count` | any account | These take a `filter` and a `sort` |
+| `GET /samples/:id`, `GET /plants`, `GET /bands` | any account | |
+| `POST /searches`, `GET /searches`, `DELETE /searches/:id` | any account | Their own saved searches, each with a `name`, a `filter` and an optional `sort` |
+| `GET /searches/:id/samples`, `GET /searches/:id/count` | its owner | Runs a saved search |
+| `GET /healthz` | anyone | |
+
+A chemist sees their own plant. Corporate staff and the admin see every plant. A list has `items` and, unless it's the last page, a `next` to send back as `after`. `limit` makes a page shorter.
+
+A filter has `=`, `!=`, `<`, `<=`, `>`, `>=`, `in (…)`, `contains`, `and`, `or`, `not` and parentheses, as in `plant = "north" and (ph < 9 or ratio_level = "high")`. A sort order is a list of fields, with a minus for descending, and is `-taken_at` by default. Both can use these fields:
+
+- `id`, `plant`, `boiler`, `taken_at`, `date` (at the plant) and `entered_by`
+- `sodium_ug_l`, `phosphate_ug_l`, `ph` and `pressure_kpa`
+- `ratio_min`, `ratio_max`, `ph_min` and `ph_max`, which are the sample's band
+- `out_of_band`, and `ratio_level` and `ph_level`, which are `low`, `within` or `high`. With no phosphate, `ratio_level` is `undefined` and `ratio` is null
+
+A sample's `ratio` is rounded for display, so it can't be filtered or sorted by. One that's shown as 2.800 can be `high` for a limit of 2.80.
+
+The mail goes out at 06:00 by the plant's clocks, if there's anything to report.
+
+## What's proved, and what's tested
+
+These are proved of the functions that judge a reading (src/chemistry.stet), for every reading that the service accepts:
+
+- It's flagged exactly when its exact ratio or its pH is outside its band, or it has no phosphate. Its levels say which way.
+- Its band is that of the bracket that its pressure is in, and on a boundary it's the higher bracket's. Every pressure has a bracket.
+- Water that's flagged at one pressure is flagged at every higher one.
+- A ratio over 3, or a pH of 7 or less, is always flagged.
+- The ratio that's shown is the nearest thousandth, with a half rounded up.
+- Judging never overflows or panics.
+
+The database checks on every write that a sample's flag agrees with its stored reading and band.
+
+The rest is only tested: that samples are stored and shown as they were entered and judged, that a chemist reaches only their own plant, filters, sorting, pages, counts, saved searches, retries, and the daily mail, including through crashes and outages. Mail is tested against a fake relay, and not a real one.
