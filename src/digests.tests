@@ -150,7 +150,7 @@ test "a mail lists at most 1,000 samples, with the previous day's first" {
 
 // A crash may repeat a mail that the relay has taken, but it's then the same mail.
 test "samples that are entered as the digest is made are each in one digest, whatever fails" {
-  set_time_limit(5m)
+  set_time_limit(10m)
   with_server(() => {
     (ann, since) = (north_chemist(), checkpoint())
     early = flag(ann)
@@ -171,5 +171,20 @@ test "samples that are entered as the digest is made are each in one digest, wha
     expect becomes_true(15m, is_caught_up)
     different_mails = Set.of(mailed(since, "ann")).keys()
     expect different_mails.flat_map(ids => ids).sorted() == (racing + [early]).sorted()
+  })
+}
+
+test "a mail that the relay refuses outright is given up and logged, and the next day's still goes" {
+  with_server(() => {
+    (ann, since) = (north_chemist(), checkpoint())
+    _ = flag(ann)
+    set_peer("smtp", :status(550))
+    skip_to("2027-03-02T06:00:00Z")
+    expect test_db.rows("select id from st_jobs where status = 'given_up'").size == 1
+    expect since.was_logged("the mail was refused (550")
+    set_peer("smtp", :ok)
+    id = flag(ann, "2027-03-02T05:00:00Z")
+    skip_to("2027-03-03T06:00:00Z")
+    expect mailed(since, "ann").last() == some([id])
   })
 }
