@@ -4,6 +4,7 @@ import error
 import json { Json }
 import keys
 import sql { Row }
+import time { Date }
 import server/auth
 import server/db { Tx }
 import server/http { SignedIn, Staff }
@@ -137,7 +138,13 @@ pub type Samples {}
 
 Samples is tables.Shared {
   name = "sample"
-  fixed = ["plant"]
+
+  // All but `digest_date`. The database refuses such an update too, but only once it's sent.
+  fixed = [
+    "id", "plant", "boiler", "taken_at", "date", "entered_by",
+    "sodium_ug_l", "phosphate_ug_l", "ph", "pressure_kpa",
+    "ratio_min", "ratio_max", "ph_min", "ph_max", "ratio_level", "ph_level", "out_of_band",
+  ]
 }
 
 pub Samples is row_ids.Table {
@@ -188,6 +195,14 @@ pub fn chemists_for_digest(plant: Str) -> sql.Rows<Accounts> {
   current_accounts().where("role = 'chemist' and plant = {plant}").read_only()
 }
 
-pub fn flagged_for_digest(plant: Str) -> sql.Writable<Samples, sql.Everyone> {
+fn flagged_at(plant: Str) -> sql.Writable<Samples, sql.Everyone> {
   Samples.rows().where("out_of_band and plant = {plant}")
+}
+
+pub fn flagged_for_digest(plant: Str) -> sql.Rows<Samples> { flagged_at(plant).read_only() }
+
+// This is the only change that the digest can make to samples. Earlier dates are included, for
+// samples that were entered late or that an outage held up.
+pub fn mark_for_digest(plant: Str, date: Date) -> sql.Statement {
+  "update {flagged_at(plant)} set digest_date = {date} where digest_date is null and date <= {date}"
 }

@@ -1,5 +1,6 @@
 // The tables.
 import server/db
+import server/db_rules
 import server/idempotency_sql
 import server/jobs_sql
 
@@ -95,5 +96,22 @@ pub Migrations is db.Schema {
         create index flagged_by_digest on sample (plant, digest_date, date) where out_of_band
         """,
     ),
+    // This lists every column but `digest_date`. One that's added later needs a rule of its own.
+    db_rules.on_update(
+      "sample_is_final",
+      "sample",
+      """
+        (new.id, new.plant, new.boiler, new.taken_at, new.date, new.entered_by,
+          new.sodium_ug_l, new.phosphate_ug_l, new.ph, new.pressure_kpa,
+          new.ratio_min, new.ratio_max, new.ph_min, new.ph_max,
+          new.ratio_level, new.ph_level, new.out_of_band)
+        = (old.id, old.plant, old.boiler, old.taken_at, old.date, old.entered_by,
+          old.sodium_ug_l, old.phosphate_ug_l, old.ph, old.pressure_kpa,
+          old.ratio_min, old.ratio_max, old.ph_min, old.ph_max,
+          old.ratio_level, old.ph_level, old.out_of_band)
+        """,
+    ),
+    db_rules.on_update("sample_is_in_one_digest", "sample", "old.digest_date is null"),
+    db_rules.on_delete("sample_is_kept", "sample", "false"),
   ]
 }

@@ -38,13 +38,8 @@ fn queue_digest(_: Text, edit tx: Tx, plant_id: Str) {
   chemists = tx.all<Int>("select id from {access.chemists_for_digest(plant_id)} order by id")
   if chemists.is_empty() { return }
 
-  // Earlier dates are included, for samples that were entered late or that an outage held up.
   yesterday = plant.date_at(now).plus_days(-1) else panic("it's after the year 0")
-  flagged = access.flagged_for_digest(plant_id)
-  tx.execute("""
-    update {flagged} set digest_date = {yesterday} where digest_date is null and date <= {yesterday}
-    """)
-
+  tx.execute(access.mark_for_digest(plant_id, yesterday))
   if count_in_digest(edit tx, plant_id, yesterday) == 0 { return }
   for account in chemists {
     Deliveries {}.add(edit tx, plant_id, Delivery { account, date: yesterday })

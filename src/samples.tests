@@ -113,15 +113,3 @@ test "a retry doesn't store a sample twice, even if a reply is lost" {
     expect post_sample(ann).status() == 201 and stored_count() == 1
   })
 }
-
-test "the database refuses a flag that doesn't match the row" {
-  with_server(() => {
-    _ = enter(north_chemist())
-    with db.Pool = db.new_pool(), db.Db = test_db.of_scene() {
-      db.transaction(tx => tx.execute("update sample set ph = 9.90"))
-      expect db.transaction(tx => tx.execute("update sample set ph = 9.91")) fails _
-      expect db.transaction(tx => tx.execute("update sample set sodium_ug_l = 3600")) fails _
-      expect db.transaction(tx => tx.execute("update sample set out_of_band = true")) fails _
-    }
-  })
-}

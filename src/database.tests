@@ -1,0 +1,82 @@
+// What the database refuses by itself. No route sends such a statement, so these send their own.
+import sql
+import server/scenarios
+import server/test_db
+import ./scenes { Entry, add_chemist, enter, set_up_plant, with_server }
+
+with scenarios
+
+// Returns the database's reason for refusing the statement, or none if it was committed.
+fn refusal(statement: sql.Statement) -> Text? {
+  with db.Pool = db.new_pool(), db.Db = test_db.of_scene() {
+    db.transaction(tx => tx.execute(statement)) catch e { return "{e.detail()}" }
+  }
+
+  none
+}
+
+fn breaks(rule: Str, statement: sql.Statement) -> Bool {
+  refusal(statement) is some(reason) and reason.contains(rule)
+}
+
+// Adds a copy of the first sample, with the columns that are in this JSON object changed.
+fn insert_copy(changes: Str) -> sql.Statement {
+  """
+    insert into sample
+    select (jsonb_populate_record(
+      sample, jsonb_build_object('id', -(select count(*) from sample)) || {changes}::jsonb)).*
+    from sample where id > 0 order by id limit 1
+    """
+}
+
+// Ann has entered it. Her account is 2, Al's at the same plant is 3, and Bo's at another is 4.
+fn with_a_sample(entry: Entry = Entry {}, scene: fn()) {
+  with_server(() => {
+    for plant in ["north", "south"] { set_up_plant(plant) }
+    _ = enter(add_chemist("ann", "north"), entry)
+    _ = (add_chemist("al", "north"), add_chemist("bo", "south"))
+    scene()
+  })
+}
+
+test "the database refuses a flag that doesn't match the row" {
+  with_a_sample(() => {
+    expect refusal(insert_copy(`{"ph":9.90}`)) is none
+    for changes in [`{"ph":9.91}`, `{"sodium_ug_l":3600}`, `{"out_of_band":true}`] {
+      expect breaks("flag_matches_band", insert_copy(changes))
+    }
+  })
+}
+
+test "the database refuses to change or delete a sample" {
+  with_a_sample(() => {
+    before = test_db.rows("select * from sample")
+
+    // Each of these leaves a row that could have been entered.
+    expect breaks("sample_is_final", "update sample set id = -id")
+    expect breaks("sample_is_final", "update sample set boiler = 'B2'")
+    expect breaks("sample_is_final", "update sample set taken_at = taken_at + interval '1 ms'")
+    expect breaks("sample_is_final", "update sample set date = date - 1")
+    expect breaks("sample_is_final", "update sample set sodium_ug_l = 3001")
+    expect breaks("sample_is_final", "update sample set phosphate_ug_l = 5001")
+    expect breaks("sample_is_final", "update sample set ph = 9.90")
+    expect breaks("sample_is_final", "update sample set pressure_kpa = 20000")
+    expect breaks("sample_is_final", "update sample set ratio_min = 2.20")
+    expect breaks("sample_is_final", "update sample set ratio_max = 3.00")
+    expect breaks("sample_is_final", "update sample set ph_min = 9.00")
+    expect breaks("sample_is_final", "update sample set ph_max = 10.50")
+    expect breaks("sample_is_final", "update sample set entered_by = 3")
+    expect breaks("sample_is_final", "update sample set entered_by = 4, plant = 'south'")
+    expect breaks("sample_is_kept", "delete from sample")
+    expect test_db.rows("select * from sample") == before
+  })
+}
+
+test "a sample can be put in a digest, and then can't be moved or taken out" {
+  with_a_sample(Entry { ph: 10.5 }, () => {
+    expect breaks("sample_is_final", "update sample set digest_date = date, boiler = 'B2'")
+    expect refusal("update sample set digest_date = date") is none
+    expect breaks("sample_is_in_one_digest", "update sample set digest_date = date + 1")
+    expect breaks("sample_is_in_one_digest", "update sample set digest_date = null")
+  })
+}
