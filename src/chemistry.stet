@@ -70,7 +70,8 @@ pub data Band is Json, Row { ratio_min: RatioLimit, ratio_max: RatioLimit, ph_mi
 // A bracket runs from its own pressure up to, but not including, the next one's.
 pub data Bracket is Json { from_kpa: Kilopascals, band: Band }
 
-// These are stand-ins until the owner gives the real limits. See NOTES.md.
+// These are stand-ins until the owner gives the real limits. See NOTES.md. The database checks each
+// new sample against its own copy, so change that too (`band_matches_pressure` in database.stet).
 pub const brackets: [Bracket; 5] = [
   bracket(0, 2.20, 3.00, 9.00, 10.50),
   bracket(6_000, 2.30, 2.90, 9.10, 10.20),

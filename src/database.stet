@@ -113,5 +113,51 @@ pub Migrations is db.Schema {
     ),
     db_rules.on_update("sample_is_in_one_digest", "sample", "old.digest_date is null"),
     db_rules.on_delete("sample_is_kept", "sample", "false"),
+    // These are `chemistry.brackets` again, and a test fails if the two differ. The rule is only
+    // about new samples, so to change the brackets, drop it and add another under a new name.
+    db_rules.on_insert(
+      "band_matches_pressure",
+      "sample",
+      """
+        array[new.ratio_min, new.ratio_max, new.ph_min, new.ph_max] = case
+          when new.pressure_kpa >= 18000 then array[2.40, 2.60, 9.20, 9.50]
+          when new.pressure_kpa >= 14000 then array[2.40, 2.70, 9.10, 9.70]
+          when new.pressure_kpa >= 10000 then array[2.30, 2.80, 9.10, 9.90]
+          when new.pressure_kpa >= 6000 then array[2.30, 2.90, 9.10, 10.20]
+          when new.pressure_kpa >= 0 then array[2.20, 3.00, 9.00, 10.50]
+        end
+        """,
+    ),
+    db.step(
+      "check_sample_levels",
+      """
+        alter table sample
+          add constraint ratio_level_matches_band check (ratio_level = case
+            when phosphate_ug_l = 0 then 'undefined'
+            when sodium_ug_l * 94.971 < ratio_min * phosphate_ug_l * 22.990 then 'low'
+            when sodium_ug_l * 94.971 > ratio_max * phosphate_ug_l * 22.990 then 'high'
+            else 'within' end) not valid,
+          add constraint ph_level_matches_band check (ph_level = case
+            when ph < ph_min then 'low' when ph > ph_max then 'high' else 'within' end) not valid
+        """,
+    ),
+    db.step("key_account_by_plant", "alter table account add unique (id, plant)"),
+    db.step(
+      "check_sample_chemist",
+      """
+        alter table sample add constraint entered_by_its_plants_chemist
+          foreign key (entered_by, plant) references account (id, plant) not valid
+        """,
+    ),
+    // In a step of its own, this reads the stored samples without holding up new ones.
+    db.step(
+      "validate_stored_samples",
+      """
+        alter table sample
+          validate constraint ratio_level_matches_band,
+          validate constraint ph_level_matches_band,
+          validate constraint entered_by_its_plants_chemist
+        """,
+    ),
   ]
 }

@@ -1,7 +1,9 @@
 // What the database refuses by itself. No route sends such a statement, so these send their own.
+import json
 import sql
 import server/scenarios
 import server/test_db
+import ./chemistry { Level, brackets }
 import ./scenes { Entry, add_chemist, enter, set_up_plant, with_server }
 
 with scenarios
@@ -44,6 +46,63 @@ test "the database refuses a flag that doesn't match the row" {
     expect refusal(insert_copy(`{"ph":9.90}`)) is none
     for changes in [`{"ph":9.91}`, `{"sodium_ug_l":3600}`, `{"out_of_band":true}`] {
       expect breaks("flag_matches_band", insert_copy(changes))
+    }
+  })
+}
+
+test "the database refuses a level that doesn't match the row" {
+  with_a_sample(() => {
+    // The phosphate is a millimole, and the band is 2.30 to 2.80 and pH 9.10 to 9.90.
+    cases = [
+      ("ratio_level", `"phosphate_ug_l":94971,"sodium_ug_l":52876`, Level.low),
+      ("ratio_level", `"phosphate_ug_l":94971,"sodium_ug_l":52877`, Level.within),
+      ("ratio_level", `"phosphate_ug_l":94971,"sodium_ug_l":64372`, Level.within),
+      ("ratio_level", `"phosphate_ug_l":94971,"sodium_ug_l":64373`, Level.high),
+      ("ratio_level", `"phosphate_ug_l":0`, Level.undefined),
+      ("ph_level", `"ph":9.09`, Level.low),
+      ("ph_level", `"ph":9.10`, Level.within),
+      ("ph_level", `"ph":9.90`, Level.within),
+      ("ph_level", `"ph":9.91`, Level.high),
+    ]
+
+    for (column, reading, right) in cases {
+      for level in Level.all {
+        verdict = "\"{column}\":\"{level.name}\",\"out_of_band\":{right != :within}"
+        insert = insert_copy("\{{reading},{verdict}}")
+        if level == right {
+          expect refusal(insert) is none
+        } else {
+          expect breaks("{column}_matches_band", insert)
+        }
+      }
+    }
+  })
+}
+
+test "at both ends of each bracket, the database takes that bracket's band and no other" {
+  // This is too low for any band, so its levels and its flag suit them all.
+  with_a_sample(Entry { sodium_ug_l: 0, ph: 0.0 }, () => {
+    for at, bracket in brackets {
+      highest = if brackets.get(at + 1) is some(next) { next.from_kpa - 1 } else { 100_000 }
+      for pressure in [bracket.from_kpa, highest] {
+        for other in brackets {
+          changes = json.encode(other.band).trim_suffix("}") + ",\"pressure_kpa\":{pressure}}"
+          if other.band == bracket.band {
+            expect refusal(insert_copy(changes)) is none
+          } else {
+            expect breaks("band_matches_pressure", insert_copy(changes))
+          }
+        }
+      }
+    }
+  })
+}
+
+test "the database refuses a sample that its own plant's chemist didn't enter" {
+  with_a_sample(() => {
+    expect refusal(insert_copy(`{"entered_by":3}`)) is none
+    for changes in [`{"entered_by":1}`, `{"entered_by":4}`, `{"plant":"south"}`] {
+      expect breaks("entered_by_its_plants_chemist", insert_copy(changes))
     }
   })
 }
