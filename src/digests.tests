@@ -5,7 +5,8 @@ import server/scenarios {
 }
 import server/test_db
 import ./scenes {
-  Entry, add_chemist, add_corporate, admin, enter, post_sample, set_up_plant, with_server,
+  Entry, add_chemist, add_corporate, admin, enter, post_sample, set_up_plant,
+  with_samples_from_other_brackets, with_server,
 }
 
 with scenarios
@@ -85,6 +86,16 @@ test "a sample that's entered after its day's mail is in the next one" {
     late = flag(ann)
     skip_to("2027-03-03T06:00:00Z")
     expect mailed(since, "ann") == [[on_time], [late]]
+  })
+}
+
+test "a sample is mailed by the band that it was judged by, once the brackets differ" {
+  with_samples_from_other_brackets(_ => {
+    since = checkpoint()
+    skip_to("2027-03-02T06:00:00Z")
+    expect mailed(since, "ann") == [[2]]
+    expect last_as_reply(since.outgoing_calls("MAIL")).body
+      .contains("ratio 2.479 is LOW (2.60 to 3.00), pH 9.40 is LOW (9.50 to 10.10)")
   })
 }
 

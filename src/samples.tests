@@ -2,7 +2,8 @@ import tasks
 import server/scenarios { TestClient }
 import server/test_db
 import ./scenes {
-  Entry, add_chemist, add_corporate, admin, enter, post_sample, set_up_plant, with_server,
+  Entry, add_chemist, add_corporate, admin, enter, ids_on_all_pages, post_sample, set_up_plant,
+  with_samples_from_other_brackets, with_server,
 }
 
 with scenarios
@@ -47,6 +48,24 @@ test "readings at the edges are stored with the right flag" {
       stored = ann.get("/samples/{enter(ann, entry)}")
       expect stored.json_at("ratio") == ratio and stored.json_at("out_of_band") == flag
     }
+  })
+}
+
+test "a sample keeps its band and its flag once the brackets differ" {
+  with_samples_from_other_brackets(ann => {
+    band = `"ratio_min":2.60,"ratio_max":3.00,"ph_min":9.50,"ph_max":10.10,`
+    (passed, flagged) = (ann.get("/samples/1").body, ann.get("/samples/2").body)
+    expect passed.ends_with(
+      band + `"ratio_level":"within","ph_level":"within","out_of_band":false}`
+    )
+    expect flagged.ends_with(band + `"ratio_level":"low","ph_level":"low","out_of_band":true}`)
+    expect ann.get("/samples?sort=id").json_at("items") == "[{passed},{flagged}]"
+
+    // The same two readings are now judged the other way.
+    now_flagged = enter(ann, Entry { sodium_ug_l: 3_600, ph: 10.0 })
+    _ = enter(ann)
+    expect ids_on_all_pages(ann, "/samples?sort=id&filter=out_of_band") == [2, now_flagged]
+    expect ann.get("/samples/count?filter=out_of_band").int_at("count") == 2
   })
 }
 

@@ -1,6 +1,7 @@
 // Helpers for tests that run the real server beside an empty database, on a simulated network and
 // clock. The clock starts on 2027-03-01, just after 09:00 UTC.
 import json
+import sql { Sql }
 import server/db { Schema }
 import server/scenarios { Reply, TestClient, as_user, mail_relay_address }
 import server/test_db
@@ -9,11 +10,41 @@ import ./main
 
 pub const admin_token: Str = "the admin's token for tests"
 
-pub fn with_server(scene: fn()) {
+pub fn with_server(scene: fn()) { with_database(database.Migrations.steps, [], scene) }
+
+// The database has had `steps` and then `inserts`. The server runs any later steps as it starts.
+fn with_database(steps: [db.Step], inserts: [Sql], scene: fn()) {
   token = "ADMIN_TOKEN={admin_token}"
   relay = "SMTP={mail_relay_address("smtp")}"
   settings: [Str; 3] = [token, relay, "MAIL_FROM=records@example.com"]
-  test_db.run(main.main, database.Migrations.steps, settings: settings, scene)
+  test_db.run(main.main, steps, settings: settings, inserts: inserts, scene)
+}
+
+// An earlier build judged two of north's samples by other brackets. Sample 1 was in band and sample
+// 2 was flagged, and today's brackets would say the opposite of each. The scene is given Ann.
+pub fn with_samples_from_other_brackets(scene: fn(TestClient)) {
+  inserts: [Sql; 3] = [
+    "insert into plant values ('north', 'North', 'UTC', '2027-03-02T06:00:00Z')",
+    """
+      insert into account (name, role, plant, email)
+      values ('ann', 'chemist', 'north', 'ann@example.com')
+      """,
+    """
+      insert into sample (
+        plant, boiler, taken_at, date, entered_by, sodium_ug_l, phosphate_ug_l, ph, pressure_kpa,
+        ratio_min, ratio_max, ph_min, ph_max, ratio_level, ph_level, out_of_band)
+      values
+        ('north', 'B1', '2027-03-01T07:00:00Z', '2027-03-01', 2, 3600, 5000, 10.00, 12000,
+          2.60, 3.00, 9.50, 10.10, 'within', 'within', false),
+        ('north', 'B1', '2027-03-01T07:30:00Z', '2027-03-01', 2, 3000, 5000, 9.40, 12000,
+          2.60, 3.00, 9.50, 10.10, 'low', 'low', true)
+      """,
+  ]
+
+  first_release = database.Migrations.steps[..9]
+  with_database(first_release, inserts, () => {
+    scene(with_token("ann", admin().post("/accounts/2/token", "").text_at("token")))
+  })
 }
 
 pub fn with_token(name: Str, token: Str) -> TestClient {
