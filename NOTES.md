@@ -38,6 +38,8 @@
 - A plant's id is up to 40 lower-case letters, digits or hyphens. A plant can't be changed or removed.
 - Nor can an account be changed, so remove it and add another. Its samples stay.
 - Another plant's sample, or someone else's saved search, gets 404.
+- A sample's id is the millisecond that it was entered and three random digits, so ids rise with time
+  and say nothing of other plants' samples. One that an earlier build numbered keeps its number.
 - Samples that a sort order leaves tied go by id, in the direction of its last field.
 - A page has up to 200 samples, or 100 of anything else.
 - An account may save 200 searches, each with its own name and a filter of up to 4,000 bytes.

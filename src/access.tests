@@ -1,8 +1,10 @@
 import server/access_test { Customer }
 import server/scenarios
 import server/test_db
+import server/two_worlds
 import ./scenes {
-  Entry, add_chemist, add_corporate, admin, enter, post_search, set_up_plant, with_server,
+  Entry, add_chemist, add_corporate, admin, enter, post_sample, post_search, set_up_plant,
+  with_server,
 }
 
 with scenarios
@@ -30,4 +32,31 @@ fn set_up_customer(name: Str) -> Customer {
 test "each route keeps plants apart" {
   set_time_limit(5m)
   access_test.run(with_server, set_up_customer, [:shared("/bands")], read_rows: test_db.rows)
+}
+
+// This compares every byte that Ann is sent, with and without south's samples. So it also finds a
+// leak through an id, a count, a cursor or a refusal.
+test "a chemist can't tell that another plant has entered samples" {
+  set_time_limit(5m)
+  two_worlds.run(with_server, worlds => {
+    for plant in ["north", "south"] { set_up_plant(plant) }
+    (ann, bo) = (add_chemist("ann", "north"), add_chemist("bo", "south"))
+    search = post_search(ann, "Upsets", "out_of_band").int_at("id")
+    _ = enter(ann, Entry { ph: 10.5 })
+    souths = worlds.secretly(owner: bo, outsiders: [ann], () => {
+      for ph in [9.4, 8.5] { _ = enter(bo, Entry { boiler: "B9", ph }) }
+      post_sample(bo.with_header("idempotency-key", "k"), Entry { ph: 10.5 })
+    })
+
+    _ = enter(ann.with_header("idempotency-key", "k"), Entry { ph: 10.5 })
+    _ = ann.get("/samples/{souths.int_at("id")}")
+    for list in ["/samples?", "/samples?sort=-id&", "/searches/{search}/samples?"] {
+      _ = ann.get("{list}limit=1&after={ann.get("{list}limit=1").text_at("next")}")
+    }
+
+    for filter in [`plant = "south" or true`, `boiler = "B9"`, "id = {souths.int_at("id")}"] {
+      query = "filter={filter.percent_encode()}"
+      worlds.also_get(["/samples?{query}", "/samples/count?{query}"])
+    }
+  })
 }

@@ -84,22 +84,31 @@ fn add_sample(chemist: Chemist, edit tx: Tx, new: NewSample) -> Created<SampleVi
 
   plant = row.required(tx.one<Plant>("select * from {access.own_plant(chemist)}"))
   reading = new.reading.value
-  Verdict { band, ratio_level, ph_level, out_of_band } = chemistry.judge(reading)
-  added = tx.execute_one<Sample>("""
-    insert into {access.own_samples(chemist)} (
-      plant, boiler, taken_at, date, entered_by,
-      sodium_ug_l, phosphate_ug_l, ph, pressure_kpa,
-      ratio_min, ratio_max, ph_min, ph_max,
-      ratio_level, ph_level, out_of_band)
-    values (
-      {chemist.plant}, {new.boiler}, {taken_at}, {plant.date_at(taken_at)}, {chemist.id},
-      {reading.sodium_ug_l}, {reading.phosphate_ug_l}, {reading.ph}, {reading.pressure_kpa},
-      {band.ratio_min}, {band.ratio_max}, {band.ph_min}, {band.ph_max},
-      {ratio_level}, {ph_level}, {out_of_band})
-    returning *
-    """)
+  loop {
+    sample = Sample {
+      id: new_id(),
+      plant: chemist.plant,
+      boiler: new.boiler,
+      taken_at,
+      date: plant.date_at(taken_at),
+      entered_by: chemist.id,
+      reading,
+      verdict: chemistry.judge(reading),
+    }
 
-  Created(row.required(added).view())
+    if try_to_store(chemist, edit tx, sample) { return Created(sample.view()) }
+  }
+}
+
+// The millisecond of entry, and then three random digits. A series would let a chemist count other
+// plants' samples by its gaps. These are exact as JavaScript's numbers until the year 2255.
+fn new_id() -> Id<Samples> {
+  Id<Samples>(Int(Clock.now().ms()) * 1_000 + Random.below(1_000))
+}
+
+// Returns false, and stores nothing, if the id is taken.
+fn try_to_store(chemist: Chemist, edit tx: Tx, sample: Sample) -> Bool {
+  tx.insert_all(access.own_samples(chemist), [sample], on_conflict: "(id) do nothing") == 1
 }
 
 // Another plant's sample gets 404, as if it didn't exist.

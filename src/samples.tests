@@ -1,5 +1,5 @@
 import tasks
-import server/scenarios { TestClient }
+import server/scenarios { TestClient, checkpoint }
 import server/test_db
 import ./scenes {
   Entry, add_chemist, add_corporate, admin, enter, ids_on_all_pages, post_sample, set_up_plant,
@@ -20,12 +20,14 @@ test "a sample comes back with its ratio, its band and its flag" {
     ann = north_chemist()
     added = post_sample(ann, Entry { sodium_ug_l: 3_600 })
     expect added.status() == 201
+    id = added.int_at("id")
     expect added.body
-      == `{"id":1,"plant":"north","boiler":"B1","taken_at":"2027-03-01T08:00:00.000Z",`
+      == "\{\"id\":{id},"
+        + `"plant":"north","boiler":"B1","taken_at":"2027-03-01T08:00:00.000Z",`
         + `"date":"2027-03-01","entered_by":2,"sodium_ug_l":3600,"phosphate_ug_l":5000,`
         + `"ph":9.40,"pressure_kpa":12000,"ratio":2.974,"ratio_min":2.30,"ratio_max":2.80,`
         + `"ph_min":9.10,"ph_max":9.90,"ratio_level":"high","ph_level":"within","out_of_band":true}`
-    expect ann.get("/samples/1").body == added.body
+    expect ann.get("/samples/{id}").body == added.body
   })
 }
 
@@ -122,6 +124,28 @@ test "samples that are entered at once are all kept" {
     chemists = [north_chemist(), add_chemist("al", "north")]
     statuses = tasks.map_index(6, i => post_sample(chemists[i % 2]).status())
     expect statuses.all(status => status == 201) and stored_count() == 6
+  })
+}
+
+test "a sample whose id is taken gets another" {
+  with_server(() => {
+    ann = north_chemist()
+    _ = enter(ann)
+
+    // This takes each id that ends in 007, for the next two seconds.
+    now = checkpoint().at
+    with db.Pool = db.new_pool(), db.Db = test_db.of_scene() {
+      db.transaction(tx => tx.execute("""
+        insert into sample
+        select (jsonb_populate_record(sample, jsonb_build_object('id', ({now} + n) * 1000 + 7))).*
+        from sample, generate_series(1, 2000) n
+        """))
+    }
+
+    for digits in [7, 7, 8] { Random.below.answer_next(digits) }
+    id = enter(ann, Entry { boiler: "B2" })
+    expect id % 1_000 == 8 and ann.get("/samples/{id}").text_at("boiler") == "B2"
+    expect stored_count() == 2_002
   })
 }
 

@@ -14,11 +14,12 @@ test "a saved search finds later samples, but only those that its owner may see"
     (ann, bo, cy) = (add_chemist("ann", "north"), add_chemist("bo", "south"), add_corporate("cy"))
     anns = post_search(ann, "Upsets", "out_of_band", sort: "-ph").int_at("id")
     cys = post_search(cy, "Upsets", "out_of_band", sort: "-ph").int_at("id")
-    for ph in [8.0, 9.4, 11.0, 10.0] { _ = enter(ann, Entry { ph }) }
-    _ = enter(bo, Entry { ph: 10.5 })
+    [low, _, highest, high] =
+      [8.0, 9.4, 11.0, 10.0].map(ph => enter(ann, Entry { ph })) else panic("there are four")
+    souths = enter(bo, Entry { ph: 10.5 })
 
-    expect ids_on_all_pages(ann, "/searches/{anns}/samples?") == [3, 4, 1]
-    expect ids_on_all_pages(cy, "/searches/{cys}/samples?") == [3, 5, 4, 1]
+    expect ids_on_all_pages(ann, "/searches/{anns}/samples?") == [highest, high, low]
+    expect ids_on_all_pages(cy, "/searches/{cys}/samples?") == [highest, souths, high, low]
     expect ann.get("/searches/{anns}/count").int_at("count") == 3
     expect cy.get("/searches/{cys}/count").int_at("count") == 4
   })
