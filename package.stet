@@ -11,5 +11,4 @@ limits src/main.stet
   only src/digests may use src/access.digest_times, src/access.plant_for_digest
   only src/digests may use src/access.chemists_for_digest, src/access.flagged_for_digest
   only src/digests may use src/access.mark_for_digest
-  only src/samples may use src/access.own_samples
   nobody may use db.unchecked

@@ -113,6 +113,14 @@ fn band_at(pressure: Kilopascals) -> Band {
   brackets[at].band
 }
 
+pub proof fn more_pressure_never_widens_the_band(lower: Kilopascals, higher: Kilopascals) {
+  require lower <= higher
+  claim band_at(lower).ratio_min <= band_at(higher).ratio_min
+  claim band_at(lower).ratio_max >= band_at(higher).ratio_max
+  claim band_at(lower).ph_min <= band_at(higher).ph_min
+  claim band_at(lower).ph_max >= band_at(higher).ph_max
+}
+
 // ## Judging a sample
 
 // Where a value lies, next to its limits. Only a ratio can be undefined.

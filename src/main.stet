@@ -20,6 +20,9 @@ import ./queries
 import ./samples
 import ./searches
 
+// No route or job adds a sample without meeting that function's conditions.
+claim never uses access.own_samples except [samples.try_to_store]
+
 fn add_routes(edit router: http.Router<Text>, relay: mail.Relay, sender: smtp.Address) {
   from relay
 

@@ -48,7 +48,25 @@ pub data SampleView {
 
 pub SampleView is Json { writes_null = true }
 
+// The verdict is the stored one, which today's brackets may not agree with.
+spec fn shows(view: SampleView, sample: Sample) -> Bool {
+  view.id == sample.id
+    and view.plant == sample.plant
+    and view.boiler == sample.boiler
+    and view.taken_at == sample.taken_at
+    and view.date == sample.date
+    and view.entered_by == sample.entered_by
+    and view.reading.value == sample.reading
+    and view.ratio == sample.reading.shown_ratio()
+    and view.band.value == sample.verdict.band
+    and view.ratio_level == sample.verdict.ratio_level
+    and view.ph_level == sample.verdict.ph_level
+    and view.out_of_band == sample.verdict.out_of_band
+}
+
 pub fn Sample.view(self) -> SampleView {
+  claim shows(result, self)
+
   SampleView {
     id: @id,
     plant: @plant,
@@ -76,6 +94,19 @@ fn is_possible_time(taken_at: Moment, now: Moment) -> Bool {
 }
 
 fn add_sample(chemist: Chemist, edit tx: Tx, new: NewSample) -> Created<SampleView> {
+  // What's stored is what was entered.
+  claim before try_to_store(_, _, sample) {
+    sample.boiler == new.boiler
+      and sample.taken_at == new.taken_at
+      and sample.reading == new.reading.value
+  }
+
+  // It's stored once, and the reply shows it.
+  claim before try_to_store(_, _, _) { not try_to_store returned true }
+  claim if succeeds {
+    any try_to_store(_, _, sample) returned is_stored { is_stored and shows(result.value, sample) }
+  }
+
   taken_at = error.check_field(
     "taken_at",
     if is_possible_time(new.taken_at, Clock.now()) { some(new.taken_at) } else { none },
@@ -106,8 +137,12 @@ fn new_id() -> Id<Samples> {
   Id<Samples>(Int(Clock.now().ms()) * 1_000 + Random.below(1_000))
 }
 
-// Returns false, and stores nothing, if the id is taken.
+// Every sample is added here. Returns false, and stores nothing, if the id is taken.
 fn try_to_store(chemist: Chemist, edit tx: Tx, sample: Sample) -> Bool {
+  proved require sample.verdict == chemistry.judge(sample.reading)
+  proved require sample.plant == chemist.plant and sample.entered_by == chemist.id
+  claim before Tx.insert_all<Samples, sql.Everyone, Sample>(_, _, items, _) { items == [sample] }
+
   tx.insert_all(access.own_samples(chemist), [sample], on_conflict: "(id) do nothing") == 1
 }
 
