@@ -66,7 +66,34 @@ pub Viewer is verbs.Caller<Text> {
   checks = ["has an account"]
 
   fn admit(take by: SignedIn<Text>, _given: (), edit tx: Tx) -> Viewer {
+    // A chemist reaches just their account's plant, and anyone else reaches them all.
+    claim if succeeds {
+      any identify(_, caller) returned account {
+        caller.id == by.id and match result.reach {
+          :one_plant(plant) => account.role is :chemist and account.plant == some(plant)
+          :every_plant => account.role is not :chemist
+        }
+      }
+    }
+
     Viewer { owner: by.owner(), reach: identify(edit tx, by).reach() }
+  }
+}
+
+pub fn Viewer.sees_every_plant(self) -> Bool {
+  claim result == (@reach is not :one_plant(_))
+
+  @reach is :every_plant
+}
+
+// A statement is only given rows that pass this. Replies test it again on what comes back, since a
+// proof can't see what the database does.
+pub fn Viewer.may_see(self, plant: Str) -> Bool {
+  claim if @reach is :one_plant(own) { result == (plant == own) } else { result }
+
+  match @reach {
+    :one_plant(own) => plant == own
+    :every_plant => true
   }
 }
 
@@ -77,6 +104,15 @@ pub Chemist is verbs.Caller<Text> {
   checks = ["is a chemist"]
 
   fn admit(take by: SignedIn<Text>, _given: (), edit tx: Tx) -> Chemist {
+    claim if succeeds {
+      any identify(_, caller) returned account {
+        caller.id == by.id
+          and account.role is :chemist
+          and account.id == result.id
+          and account.plant == some(result.plant)
+      }
+    }
+
     identity = identify(edit tx, by)
     :one_plant(plant) = identity.reach() else fail error.forbidden("Only a chemist may do this.")
     Chemist { id: identity.id, plant }
@@ -152,16 +188,24 @@ pub Samples is row_ids.Table {
   fn column() -> row_ids.Column { Samples.whole().ids_in("id") }
 }
 
+fn samples_at(plant: Str) -> sql.Writable<Samples, sql.Everyone> {
+  Samples.rows().restrict_to("plant = {plant}")
+}
+
 // Every reply that shows or counts samples starts from these rows.
 pub fn visible_samples(viewer: Viewer) -> sql.Rows<Samples> {
+  claim if viewer.reach is :one_plant(own) {
+    any samples_at(plant) returned rows { plant == own and identical(result, rows.read_only()) }
+  }
+
   match viewer.reach {
-    :one_plant(plant) => Samples.rows().where("plant = {plant}").read_only()
+    :one_plant(plant) => samples_at(plant).read_only()
     :every_plant => Samples.rows().read_only()
   }
 }
 
 pub fn own_samples(chemist: Chemist) -> sql.Writable<Samples, sql.Everyone> {
-  Samples.rows().restrict_to("plant = {chemist.plant}")
+  samples_at(chemist.plant)
 }
 
 // ## Saved searches
@@ -196,7 +240,7 @@ pub fn chemists_for_digest(plant: Str) -> sql.Rows<Accounts> {
 }
 
 fn flagged_at(plant: Str) -> sql.Writable<Samples, sql.Everyone> {
-  Samples.rows().where("out_of_band and plant = {plant}")
+  samples_at(plant).where("out_of_band")
 }
 
 pub fn flagged_for_digest(plant: Str) -> sql.Rows<Samples> { flagged_at(plant).read_only() }

@@ -8,6 +8,7 @@ import smtp
 import system
 import server/config
 import server/db { Db }
+import server/db_query
 import server/http
 import server/mail
 import ./access { Role }
@@ -22,6 +23,9 @@ import ./searches
 
 // No route or job adds a sample without meeting that function's conditions.
 claim never uses access.own_samples except [samples.try_to_store]
+
+// Every filter and sort order is applied to rows that the caller may see.
+claim never uses db_query.table except [queries.sample_table]
 
 fn add_routes(edit router: http.Router<Text>, relay: mail.Relay, sender: smtp.Address) {
   from relay

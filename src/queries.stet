@@ -1,13 +1,14 @@
 // Filters, sorts, pages and counts the samples that a caller may see.
 import filters
 import json { Json }
+import sql { Row }
 import server/db { Page, Tx }
 import server/db_query { Query, column }
 import server/http
 import server/owned
 import server/row
 import server/verbs { Verbs }
-import ./access { Viewer }
+import ./access { Samples, Viewer }
 import ./samples { Sample, SampleView }
 
 pub fn add_routes(edit router: http.Router<Text>) {
@@ -18,6 +19,12 @@ pub fn add_routes(edit router: http.Router<Text>) {
 // The ratio isn't a field, since a filter on the rounded one could disagree with the flag. Clients
 // use `ratio_level`.
 fn sample_table(viewer: Viewer) -> db_query.Table {
+  claim before db_query.table<Samples>(rows, _, _, _, _) {
+    any access.visible_samples(asker) returned visible {
+      identical(asker, viewer) and identical(rows, visible)
+    }
+  }
+
   db_query.table(
     access.visible_samples(viewer),
     fields: [
@@ -57,23 +64,48 @@ pub fn build(viewer: Viewer, filter: Str, sort: Str = "") -> Query {
 
 pub type Paging = owned.Wanted<200>
 
-pub fn page(edit tx: Tx, query: Query, paging: Paging) -> Page<SampleView> {
+pub fn page(viewer: Viewer, edit tx: Tx, query: Query, paging: Paging) -> Page<SampleView> {
+  claim if succeeds {
+    every item in result.items { viewer.may_see(item.plant) }
+  }
+
   found = query.page_in<Sample>(edit tx, paging.page())
-  Page { items: found.items.map(sample => sample.view()), next: found.next }
+  Page { items: found.items.map(sample => sample.view_for(viewer)), next: found.next }
 }
 
-pub data Count is Json { count: Int }
+pub type Count { count: Int }
+pub Count is Json
 
-pub fn count(edit tx: Tx, query: Query) -> Count {
-  Count { count: row.required(tx.one<Int>(query.select_count())) }
+data Counted is Row { plant: Text }
+data Subtotal is Row { plant: Text, count: Int }
+
+pub fn count(viewer: Viewer, edit tx: Tx, query: Query) -> Count {
+  claim if succeeds and not viewer.sees_every_plant() {
+    any Tx.all<Subtotal>(_, _) returned found {
+      result.count == found.filter(each => viewer.may_see(each.plant)).sum(each => each.count)
+    }
+  }
+
+  // Counting every plant's samples by plant would take twice as long.
+  if viewer.sees_every_plant() {
+    return Count { count: row.required(tx.one<Int>(query.select_count())) }
+  }
+
+  // Like a page, this fails if the database has included another plant's samples.
+  subtotals = tx.all<Subtotal>("select plant, count(*) from {query.rows<Counted>()} group by plant")
+  if not subtotals.all(each => viewer.may_see(each.plant)) {
+    panic("a statement counted another plant's samples")
+  }
+
+  Count { count: subtotals.sum(each => each.count) }
 }
 
 data Wanted is http.Query { filter: Text = "", sort: Text = "" }
 
 fn list_samples(viewer: Viewer, edit tx: Tx, wanted: Wanted, paging: Paging) -> Page<SampleView> {
-  page(edit tx, build(viewer, wanted.filter, wanted.sort), paging)
+  page(viewer, edit tx, build(viewer, wanted.filter, wanted.sort), paging)
 }
 
 fn count_samples(viewer: Viewer, edit tx: Tx, wanted: Wanted) -> Count {
-  count(edit tx, build(viewer, wanted.filter))
+  count(viewer, edit tx, build(viewer, wanted.filter))
 }

@@ -31,9 +31,9 @@ pub data Sample is Row {
 }
 
 // A sample as a client sees it. It's flat, so that its fields have the names that filters use.
-pub data SampleView {
+pub type SampleView {
   id: Id<Samples>,
-  plant: Text,
+  pub readonly plant: Text,
   boiler: Text,
   taken_at: Moment,
   date: Date,
@@ -47,6 +47,7 @@ pub data SampleView {
 }
 
 pub SampleView is Json { writes_null = true }
+pub SampleView is row_ids.Searchable
 
 // The verdict is the stored one, which today's brackets may not agree with.
 spec fn shows(view: SampleView, sample: Sample) -> Bool {
@@ -64,7 +65,7 @@ spec fn shows(view: SampleView, sample: Sample) -> Bool {
     and view.out_of_band == sample.verdict.out_of_band
 }
 
-pub fn Sample.view(self) -> SampleView {
+fn Sample.view(self) -> SampleView {
   claim shows(result, self)
 
   SampleView {
@@ -81,6 +82,15 @@ pub fn Sample.view(self) -> SampleView {
     ph_level: @verdict.ph_level,
     out_of_band: @verdict.out_of_band,
   }
+}
+
+// Other modules can only get a SampleView from here. So if a statement ever returns another plant's
+// sample, the request fails and doesn't show it.
+pub fn Sample.view_for(self, viewer: Viewer) -> SampleView {
+  claim viewer.may_see(result.plant) and shows(result, self)
+
+  if not viewer.may_see(@plant) { panic("a statement returned another plant's sample") }
+  @view()
 }
 
 data NewSample is Json { boiler: Label, taken_at: Moment, reading: Flat<Reading> }
@@ -148,5 +158,5 @@ fn try_to_store(chemist: Chemist, edit tx: Tx, sample: Sample) -> Bool {
 
 // Another plant's sample gets 404, as if it didn't exist.
 fn show_sample(viewer: Viewer, edit tx: Tx, id: Id<Samples>) -> SampleView {
-  error.found(tx.find<Sample>(access.visible_samples(viewer), id)).view()
+  error.found(tx.find<Sample>(access.visible_samples(viewer), id)).view_for(viewer)
 }

@@ -59,10 +59,10 @@ fn find_search(viewer: Viewer, edit tx: Tx, id: Id<Searches>) -> Search {
 
 fn list_matches(viewer: Viewer, edit tx: Tx, id: Id<Searches>, paging: Paging) -> Page<SampleView> {
   search = find_search(viewer, edit tx, id)
-  queries.page(edit tx, queries.build(viewer, search.filter, search.sort), paging)
+  queries.page(viewer, edit tx, queries.build(viewer, search.filter, search.sort), paging)
 }
 
 fn count_matches(viewer: Viewer, edit tx: Tx, id: Id<Searches>) -> Count {
   search = find_search(viewer, edit tx, id)
-  queries.count(edit tx, queries.build(viewer, search.filter))
+  queries.count(viewer, edit tx, queries.build(viewer, search.filter))
 }
