@@ -180,6 +180,7 @@ Samples is tables.Shared {
     "id", "plant", "boiler", "taken_at", "date", "entered_by",
     "sodium_ug_l", "phosphate_ug_l", "ph", "pressure_kpa",
     "ratio_min", "ratio_max", "ph_min", "ph_max", "ratio_level", "ph_level", "out_of_band",
+    "request_hash",
   ]
 }
 
@@ -206,6 +207,10 @@ pub fn visible_samples(viewer: Viewer) -> sql.Rows<Samples> {
 
 pub fn own_samples(chemist: Chemist) -> sql.Writable<Samples, sql.Everyone> {
   samples_at(chemist.plant)
+}
+
+pub fn entered_by(chemist: Chemist) -> sql.Rows<Samples> {
+  samples_at(chemist.plant).where("entered_by = {chemist.id}").read_only()
 }
 
 // ## Saved searches

@@ -159,5 +159,19 @@ pub Migrations is db.Schema {
           validate constraint entered_by_its_plants_chemist
         """,
     ),
+    // It's null unless the sample was entered with an idempotency key.
+    db.step("add_request_hash", "alter table sample add column request_hash bytea"),
+    db.step(
+      "index_request_hash",
+      """
+        create unique index concurrently if not exists sample_by_request on sample (request_hash)
+          where request_hash is not null
+        """,
+    ),
+    db_rules.on_update(
+      "request_hash_is_final",
+      "sample",
+      "new.request_hash is not distinct from old.request_hash",
+    ),
   ]
 }

@@ -126,6 +126,7 @@ test "the database refuses to change or delete a sample" {
     expect breaks("sample_is_final", "update sample set ph_max = 10.50")
     expect breaks("sample_is_final", "update sample set entered_by = 3")
     expect breaks("sample_is_final", "update sample set entered_by = 4, plant = 'south'")
+    expect breaks("request_hash_is_final", "update sample set request_hash = 'other'")
     expect breaks("sample_is_kept", "delete from sample")
     expect test_db.rows("select * from sample") == before
   })

@@ -2,6 +2,7 @@
 import error
 import format { Flat }
 import json { Json }
+import sha256
 import sql { Row }
 import time { Date }
 import server/db { Tx }
@@ -103,19 +104,41 @@ fn is_possible_time(taken_at: Moment, now: Moment) -> Bool {
   earliest_sample.start_of_day() <= taken_at <= now + allowed_clock_error
 }
 
-fn add_sample(chemist: Chemist, edit tx: Tx, new: NewSample) -> Created<SampleView> {
+data RetryKey is http.Header { idempotency_key: Text? }
+
+// The library forgets an idempotency key after a day, so a sample keeps a hash of its request.
+type RequestHash = [u8; 32]
+
+// A test has one of these written out, since a change would make earlier requests count as new.
+fn hash_request(account: Int, key: Str, new: NewSample) -> RequestHash {
+  sha256.sha256("{account} {json.quote(key)} {json.encode(new)}")
+}
+
+fn add_sample(
+  chemist: Chemist,
+  edit tx: Tx,
+  new: NewSample,
+  retry: RetryKey,
+) -> Created<SampleView> {
   // What's stored is what was entered.
-  claim before try_to_store(_, _, sample) {
+  claim before try_to_store(_, _, sample, _) {
     sample.boiler == new.boiler
       and sample.taken_at == new.taken_at
       and sample.reading == new.reading.value
   }
 
-  // It's stored once, and the reply shows it.
-  claim before try_to_store(_, _, _) { not try_to_store returned true }
+  // It's stored once. The reply shows it, or else the sample that this request stored before.
+  claim before try_to_store(_, _, _, _) { not try_to_store returned true }
   claim if succeeds {
-    any try_to_store(_, _, sample) returned is_stored { is_stored and shows(result.value, sample) }
+    (any try_to_store(_, _, sample, _) returned is_stored {
+      is_stored and shows(result.value, sample)
+    })
+      or (any find_earlier(_, _, _) returned found {
+        found is some(earlier) and shows(result.value, earlier)
+      })
   }
+
+  claim if succeeds { result.value.plant == chemist.plant }
 
   taken_at = error.check_field(
     "taken_at",
@@ -125,6 +148,7 @@ fn add_sample(chemist: Chemist, edit tx: Tx, new: NewSample) -> Created<SampleVi
 
   plant = row.required(tx.one<Plant>("select * from {access.own_plant(chemist)}"))
   reading = new.reading.value
+  request_hash = retry.idempotency_key.map(key => hash_request(chemist.id, key, new))
   loop {
     sample = Sample {
       id: new_id(),
@@ -137,7 +161,10 @@ fn add_sample(chemist: Chemist, edit tx: Tx, new: NewSample) -> Created<SampleVi
       verdict: chemistry.judge(reading),
     }
 
-    if try_to_store(chemist, edit tx, sample) { return Created(sample.view()) }
+    if try_to_store(chemist, edit tx, sample, request_hash) { return Created(sample.view()) }
+    if find_earlier(chemist, edit tx, request_hash) is some(earlier) {
+      return Created(earlier.view())
+    }
   }
 }
 
@@ -147,13 +174,27 @@ fn new_id() -> Id<Samples> {
   Id<Samples>(Int(Clock.now().ms()) * 1_000 + Random.below(1_000))
 }
 
-// Every sample is added here. Returns false, and stores nothing, if the id is taken.
-fn try_to_store(chemist: Chemist, edit tx: Tx, sample: Sample) -> Bool {
+data NewRow is Row { sample: Sample, request_hash: RequestHash? }
+
+// Every sample is added here. Returns false, and stores nothing, if the id or the hash is taken.
+fn try_to_store(chemist: Chemist, edit tx: Tx, sample: Sample, request_hash: RequestHash?) -> Bool {
   proved require sample.verdict == chemistry.judge(sample.reading)
   proved require sample.plant == chemist.plant and sample.entered_by == chemist.id
-  claim before Tx.insert_all<Samples, sql.Everyone, Sample>(_, _, items, _) { items == [sample] }
+  claim before Tx.insert_all<Samples, sql.Everyone, NewRow>(_, _, items, _) {
+    items.size == 1 and items[0].sample == sample
+  }
 
-  tx.insert_all(access.own_samples(chemist), [sample], on_conflict: "(id) do nothing") == 1
+  added = NewRow { sample, request_hash }
+  tx.insert_all(access.own_samples(chemist), [added], on_conflict: "do nothing") == 1
+}
+
+fn find_earlier(chemist: Chemist, edit tx: Tx, request_hash: RequestHash?) -> Sample? {
+  hash = try request_hash
+  earlier =
+    try tx.one<Sample>("select * from {access.entered_by(chemist)} where request_hash = {hash}")
+
+  if earlier.plant != chemist.plant { panic("a statement returned another plant's sample") }
+  earlier
 }
 
 // Another plant's sample gets 404, as if it didn't exist.

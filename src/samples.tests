@@ -1,5 +1,6 @@
+import codec
 import tasks
-import server/scenarios { TestClient, checkpoint }
+import server/scenarios { TestClient, checkpoint, move_clock }
 import server/test_db
 import ./scenes {
   Entry, add_chemist, add_corporate, admin, enter, ids_on_all_pages, post_sample, set_up_plant,
@@ -155,4 +156,36 @@ test "a retry doesn't store a sample twice, even if a reply is lost" {
     _ = simulate(only: [:lost_reply], () => post_sample(ann))
     expect post_sample(ann).status() == 201 and stored_count() == 1
   })
+}
+
+test "a retry doesn't store a sample twice, even after the library has forgotten its key" {
+  with_server(() => {
+    ann = north_chemist().with_header("idempotency-key", "k".repeat(3_000))
+    first = post_sample(ann)
+    for _ in 0..2 {
+      move_clock(24h * 30)
+      retries = tasks.map_index(3, _ => post_sample(ann))
+      expect retries.all(retry => retry.status() == 201 and retry.body == first.body)
+      expect stored_count() == 1
+    }
+  })
+}
+
+test "a sample isn't taken for a retry unless its chemist, its key and its values are the same" {
+  with_server(() => {
+    (ann, al) = (north_chemist(), add_chemist("al", "north"))
+    anns_key = ann.with_header("idempotency-key", "k")
+    others = [ann.with_header("idempotency-key", "l"), al.with_header("idempotency-key", "k")]
+    for client in [anns_key, others[0], others[1], ann, ann] { _ = enter(client) }
+    expect post_sample(anns_key, Entry { ph: 9.5 }).status() == 409
+    move_clock(25h)
+    expect post_sample(anns_key, Entry { ph: 9.5 }).json_at("ph") == "9.50"
+    expect stored_count() == 6
+  })
+}
+
+test "a retry has the hash that earlier builds stored" {
+  new = json.decode<NewSample>(json.encode(Entry {}))
+  expect codec.hex(hash_request(2, "k", new))
+    == "c37ea8b5e84de469692a522533f8c363962b6d6213425376157eb24b71bbdc02"
 }
