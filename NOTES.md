@@ -48,7 +48,8 @@
 - A plant's first mail is the morning after it's added. One that's overdue when the server starts is
   sent at once.
 - Each of a plant's chemists gets their own copy, unless they're removed before it's sent. While a
-  plant has no chemist, its flagged samples wait for the next one.
+  plant has no chemist, its flagged samples wait for the next one. So does a mail whose chemists were
+  all removed before it was sent, which then goes out with the next morning's.
 - A mail lists up to 1,000 samples, with the latest dates first, and says how many more there are.
 - A mail is retried until the relay takes it or refuses it outright. A refusal is logged, and that
   copy is given up. A crash just after the relay takes a mail can send the same one again.

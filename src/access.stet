@@ -232,6 +232,17 @@ pub fn own_searches(viewer: Viewer) -> sql.Writable<Searches> { Searches.writabl
 // ## The daily digest
 // It has no caller, so package.stet lets only digests.stet use these.
 
+pub type Digests {}
+
+Digests is tables.Shared {
+  name = "digest"
+  fixed = ["plant", "date"]
+}
+
+pub fn digests_of(plant: Str) -> sql.Writable<Digests, sql.Everyone> {
+  Digests.rows().restrict_to("plant = {plant}")
+}
+
 pub fn digest_times() -> jobs_sql.Times<Plants, tables.Nobody> {
   jobs_sql.times(Plants.whole(), "digest_due_at", key: "id")
 }

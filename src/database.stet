@@ -173,5 +173,17 @@ pub Migrations is db.Schema {
       "sample",
       "new.request_hash is not distinct from old.request_hash",
     ),
+    // `recipients` has the accounts that a digest is queued for or was sent to. While it's empty,
+    // the digest is waiting for a chemist.
+    db.step(
+      "create_digest",
+      """
+        create table digest (
+          plant text not null references plant,
+          date date not null,
+          recipients bigint[] not null default array[]::bigint[],
+          primary key (plant, date))
+        """,
+    ),
   ]
 }

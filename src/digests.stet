@@ -40,10 +40,29 @@ fn queue_digest(_: Text, edit tx: Tx, plant_id: Str) {
 
   yesterday = plant.date_at(now).plus_days(-1) else panic("it's after the year 0")
   tx.execute(access.mark_for_digest(plant_id, yesterday))
-  if count_in_digest(edit tx, plant_id, yesterday) == 0 { return }
-  for account in chemists {
-    Deliveries {}.add(edit tx, plant_id, Delivery { account, date: yesterday })
+  digests = access.digests_of(plant_id)
+  if count_in_digest(edit tx, plant_id, yesterday) > 0 {
+    tx.execute("insert into {digests} (plant, date) values ({plant_id}, {yesterday})")
   }
+
+  // These are that one, and any whose chemists were all removed before it could be sent.
+  waiting = tx.execute_all<Date>("""
+    update {digests} set recipients = {chemists}::int8[]
+    where cardinality(recipients) = 0 returning date
+    """)
+
+  for date in waiting {
+    for account in chemists {
+      Deliveries {}.add(edit tx, plant_id, Delivery { account, date })
+    }
+  }
+}
+
+fn drop_copy(edit tx: Tx, plant_id: Str, delivery: Delivery) {
+  tx.execute("""
+    update {access.digests_of(plant_id)}
+    set recipients = array_remove(recipients, {delivery.account}) where date = {delivery.date}
+    """)
 }
 
 fn find_plant(edit tx: Tx, plant_id: Str) -> Plant {
@@ -84,7 +103,7 @@ fn send(relay: mail.Relay, sender: smtp.Address, plant_id: Str, job: jobs.Job<De
   email = db.one<Text>("""
     select email from {chemists} where id = {job.value.account} and email is not null
     """)
-    else return
+    else return db.transaction(tx => drop_copy(edit tx, plant_id, job.value))
   address = smtp.Address.parse(email) else panic("an address was checked when it was stored")
 
   digest = db.snapshot(tx => read_digest(edit tx, plant_id, job.value.date))

@@ -127,6 +127,44 @@ test "a removed chemist gets no mail, even one that was waiting" {
   })
 }
 
+test "a waiting mail goes to the plant's next chemists if all that it was for are removed" {
+  with_server(() => {
+    (ann, since) = (north_chemist(), checkpoint())
+    (id, _) = (flag(ann), add_chemist("al", "north"))
+    set_peer("smtp", :down)
+    skip_to("2027-03-02T06:00:00Z")
+    for account in [2, 3] { expect admin().delete("/accounts/{account}").status() == 204 }
+    set_peer("smtp", :ok)
+    expect becomes_true(15m, is_caught_up)
+
+    skip_to("2027-03-03T06:00:00Z")
+    set_up_plant("south")
+    (di, _, _) =
+      (add_chemist("di", "north"), add_chemist("ed", "north"), add_chemist("bo", "south"))
+    later = flag(di, "2027-03-03T05:00:00Z")
+    for day in ["04", "05"] { skip_to("2027-03-{day}T06:00:00Z") }
+    for name in ["di", "ed"] { expect mailed(since, name).sorted() == [[id], [later]] }
+    expect since.outgoing_calls("MAIL").size == 4
+  })
+}
+
+test "a mail that one chemist got isn't sent again when another's copy is dropped" {
+  with_server(() => {
+    (ann, since) = (north_chemist(), checkpoint())
+    (id, _) = (flag(ann), add_chemist("al", "north"))
+    set_peer("smtp", :down)
+    skip_to("2027-03-02T06:00:00Z")
+    expect admin().delete("/accounts/2").status() == 204
+    set_peer("smtp", :ok)
+    expect becomes_true(15m, is_caught_up)
+
+    expect admin().delete("/accounts/3").status() == 204
+    _ = add_chemist("di", "north")
+    skip_to("2027-03-03T06:00:00Z")
+    expect mailed(since, "al") == [[id]] and since.outgoing_calls("MAIL").size == 1
+  })
+}
+
 test "while a plant has no chemist, its flagged samples wait for the next one" {
   with_server(() => {
     (ann, since) = (north_chemist(), checkpoint())
