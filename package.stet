@@ -11,4 +11,5 @@ limits src/main.stet
   only src/digests may use src/access.digest_times, src/access.plant_for_digest
   only src/digests may use src/access.chemists_for_digest, src/access.flagged_for_digest
   only src/digests may use src/access.mark_for_digest, src/access.digests_of
+  only src/main, src/digests may use server/mail
   nobody may use db.unchecked

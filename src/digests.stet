@@ -98,6 +98,18 @@ pub fn send_queued(relay: mail.Relay, sender: smtp.Address) {
 }
 
 fn send(relay: mail.Relay, sender: smtp.Address, plant_id: Str, job: jobs.Job<Delivery>) {
+  // The address and the samples are asked of one plant, and nobody else gets the mail.
+  claim before access.chemists_for_digest(plant) { plant == plant_id }
+  claim before access.samples_at(plant) { plant == plant_id }
+  claim before mail.try_send_smtp(_, _, sent) {
+    sent.to.size == 1
+      and sent.cc.is_empty()
+      and sent.bcc.is_empty()
+      and any db.one<Text>(_) returned found {
+        found is some(stored) and smtp.Address.parse(stored) == some(sent.to[0].address)
+      }
+  }
+
   // A chemist who has been removed since this was queued gets nothing.
   chemists = access.chemists_for_digest(plant_id)
   email = db.one<Text>("""
