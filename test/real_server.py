@@ -56,6 +56,10 @@ def near_a_limit(rng, brackets):
     }
 
 
+def level(value, lowest, highest):
+    return "low" if value < lowest else "high" if value > highest else "within"
+
+
 def check_verdict(entry, reply, brackets):
     band = [each["band"] for each in brackets if each["from_kpa"] <= entry["pressure_kpa"]][-1]
     ratio = (entry["sodium_ug_l"] / SODIUM) / (entry["phosphate_ug_l"] / PHOSPHATE)
@@ -63,6 +67,10 @@ def check_verdict(entry, reply, brackets):
     is_inside = band["ratio_min"] <= ratio <= band["ratio_max"] and band["ph_min"] <= ph <= band["ph_max"]
     assert reply["out_of_band"] == (not is_inside), (entry, reply)
     assert reply["ratio"] == Fraction(int(ratio * 1000 + Fraction(1, 2)), 1000), (entry, reply)
+    assert reply["ratio_level"] == level(ratio, band["ratio_min"], band["ratio_max"]), (entry, reply)
+    assert reply["ph_level"] == level(ph, band["ph_min"], band["ph_max"]), (entry, reply)
+    as_entered = entry | {"ph": ph, "taken_at": entry["taken_at"].replace("Z", ".000Z")}
+    assert reply == reply | as_entered | band, (entry, reply)
 
 
 def check_list(token, expected, filter):
@@ -112,6 +120,9 @@ def check_server():
 
     with ThreadPoolExecutor(8) as pool:
         samples = list(pool.map(enter, range(3_000)))
+
+    ids = {each["id"] for each in samples}
+    assert len(ids) == len(samples) and max(ids) < 2**53
 
     flagged = [each for each in samples if each["out_of_band"]]
     assert 0 < len(flagged) < len(samples)
