@@ -50,6 +50,7 @@ spec fn ratio_minus(reading: Reading, numerator: Int, denominator: Int) -> Int {
 
 // The ratio for people to read. Nothing is decided by it.
 pub fn Reading.shown_ratio(self) -> Thousandths? {
+  claim never panics
   claim (result is none) == (@phosphate_ug_l == 0)
 
   // It's the nearest thousandth, and a half is rounded up.
@@ -131,6 +132,7 @@ pub Level is Row
 pub data Verdict is Row { band: Band, ratio_level: Level, ph_level: Level, out_of_band: Bool }
 
 pub fn judge(reading: Reading) -> Verdict {
+  claim never panics
   claim result.band == band_at(reading.pressure_kpa)
   claim result.out_of_band
     == not (reading.phosphate_ug_l > 0
