@@ -13,6 +13,10 @@
 5. **May a sample be corrected?** SPEC.md doesn't say, so here none can be changed or deleted.
 6. **Which account does an engineer get?** SPEC.md names only chemists and corporate staff. Here an
    engineer gets one of those two, so there's no read-only account for a single plant.
+7. **Should samples be mailed again if the relay refuses their mail outright?** Here they aren't, even
+   if it refused every copy, as it may for a mistyped address. The refusal is only logged.
+8. **Should samples that an earlier build numbered get new ids?** Their gaps still show how many
+   samples other plants entered then. Here they keep them, since mails have quoted them.
 
 ## Rules that must always hold
 
@@ -32,7 +36,8 @@
 - A sample keeps the band that it was judged by. Changing the brackets only affects later samples.
 - Concentrations are 0 to 1,000,000,000 µg/L, and pressure is a whole number of kPa up to 100,000.
 - pH is 0 to 14. One with more than two decimal places is refused, and never rounded.
-- `taken_at` needs an offset from UTC, and can't be before 1900 or over five minutes ahead.
+- `taken_at` needs an offset from UTC, and can't be before 1900 or over five minutes ahead. It's
+  kept to the microsecond.
 - For a day, an idempotency key can't be used for a different request. After that it can, but the same
   chemist's key with the same values is always a retry.
 - A boiler is just a name on a sample, and "b1" isn't "B1". Like any name, it's one line of up to 100

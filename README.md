@@ -2,7 +2,7 @@
 
 An HTTP service on Postgres that stores boiler water tests for many plants. It flags each sample whose sodium-to-phosphate ratio or pH is outside the band for its drum pressure, answers filtered and sorted queries, and mails each plant's chemists the previous day's flagged samples.
 
-**The bands are stand-ins,** since SPEC.md gives none. Have a chemist confirm or replace `brackets` in src/chemistry.stet before real use. NOTES.md has the other open questions.
+**The bands are stand-ins,** since SPEC.md gives none. Have a chemist confirm or replace `brackets` in src/chemistry.stet before real use. A change also needs a migration that replaces the rule `band_matches_pressure` in src/database.stet. NOTES.md has the other open questions.
 
 | Drum pressure, kPa gauge | Na:PO4 molar ratio | pH |
 |-|-|-|
@@ -73,15 +73,46 @@ The mail goes out at 06:00 by the plant's clocks, if there's anything to report.
 
 ## What's proved, and what's tested
 
-These are proved of the functions that judge a reading (src/chemistry.stet), for every reading that the service accepts:
+### Proved
+
+Of judging (src/chemistry.stet), for every reading that the service accepts:
 
 - It's flagged exactly when its exact ratio or its pH is outside its band, or it has no phosphate. Its levels say which way.
 - Its band is that of the bracket that its pressure is in, and on a boundary it's the higher bracket's. Every pressure has a bracket.
-- Water that's flagged at one pressure is flagged at every higher one.
+- More pressure never widens the band, and water that's flagged at one pressure is flagged at every higher one.
 - A ratio over 3, or a pH of 7 or less, is always flagged.
 - The ratio that's shown is the nearest thousandth, with a half rounded up.
 - Judging never overflows or panics.
 
-The database checks on every write that a sample's flag agrees with its stored reading and band.
+Of storing and showing a sample (src/samples.stet):
 
-The rest is only tested: that samples are stored and shown as they were entered and judged, that a chemist reaches only their own plant, filters, sorting, pages, counts, saved searches, retries, and the daily mail, including through crashes and outages. Mail is tested against a fake relay, and not a real one.
+- The record that's handed to the database has the boiler, time and reading that were entered, the band, levels and flag that judging gives them, and the chemist's own plant and account. Its `date` is only tested.
+- A sample is shown with the values, band, levels and flag of its record, and isn't judged again.
+
+Of keeping plants apart (src/access.stet, src/queries.stet and src/digests.stet):
+
+- A chemist is let in to just the plant of the account that was read for them, and anyone else to every plant.
+- A chemist's filters, pages and counts start from the rows of `samples_at` for that plant.
+- A mail goes to one address, which was read from the database. Its chemist and its samples are asked of the same plant.
+
+**The proofs stop at SQL and at JSON.** They know which function supplied a statement's rows, but not what the statement does. So they don't show that `samples_at` picks out one plant, that a token finds the right account, or that a record is written and read back unchanged. Nor do they show that a valid request is accepted. The proofs about requests and mail are of the functions that are there today, so a new function in src/access.stet could hand out any rows.
+
+### Checked at run time
+
+The database refuses a write, from any route, job or other program, unless these hold (src/database.stet):
+
+- A sample's flag and both of its levels agree with its stored reading and band.
+- A new sample's band is the one for its pressure.
+- A sample was entered by a chemist of its own plant.
+- A sample is never changed or deleted, apart from being put in a digest once. Whoever owns the tables can still truncate them or drop a rule.
+- No two samples come from the same chemist, idempotency key and values. Samples that an earlier build stored have no record of their keys.
+
+On every call, the server checks that each sample that it shows to a chemist, or counts for one, is of their plant. If one isn't, the request fails. It's proved that those checks let no other plant's sample into a page, a count or a single sample's reply, provided that the database reports each row's plant truly.
+
+### Only tested
+
+- That a chemist can't tell whether another plant has entered samples, by an id, a count, a cursor or a refusal. One test plays a scene with and without those samples, and compares every reply. Another tries every route on another plant's data. Neither looks at how long a reply takes. The ids of accounts and of saved searches are each one series, so their gaps do show how many of those were added.
+- That valid samples are accepted and read back as they were entered, and that one keeps its band and flag once the brackets differ.
+- That the database's copy of the brackets is the same as the code's, and that each of its rules refuses a bad write.
+- Sign-in, filters, sorting, paging, the totals that counts give, saved searches and retries.
+- The daily mail: which samples it has, whom it reaches and when, including through crashes, outages and a change of chemists. It's tested against a fake relay, and not a real one.
