@@ -105,7 +105,7 @@ The database refuses a write, from any route, job or other program, unless these
 - A new sample's band is the one for its pressure.
 - A sample was entered by a chemist of its own plant.
 - A sample is never changed or deleted, apart from being put in a digest once. Whoever owns the tables can still truncate them or drop a rule.
-- No two samples come from the same chemist, idempotency key and values. Samples that an earlier build stored have no record of their keys.
+- No two samples have the same request hash. The server makes that from the chemist, the idempotency key and the values, which is only tested. Samples that an earlier build stored have none.
 
 On every call, the server checks that each sample that it shows to a chemist, or counts for one, is of their plant. If one isn't, the request fails. It's proved that those checks let no other plant's sample into a page, a count or a single sample's reply, provided that the database reports each row's plant truly.
 
