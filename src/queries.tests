@@ -1,4 +1,5 @@
-import server/scenarios { TestClient }
+import tasks
+import server/scenarios { TestClient, checkpoint, set_peer, wait }
 import ./scenes {
   Entry, add_chemist, add_corporate, enter, ids_on_all_pages, set_up_plant, with_server,
 }
@@ -98,5 +99,34 @@ test "a bad filter, sort order or page is refused" {
     for query in ["sort=colour", "sort=id;drop", "limit=0", "limit=201", "after=nonsense"] {
       expect cy.get("/samples?{query}").status() == 400
     }
+  })
+}
+
+// How long `chemist` takes to enter a sample, while each of `crowd` waits for a reply from `path`.
+fn time_to_enter(chemist: TestClient, crowd: [TestClient] = [], path: Str = "") -> Duration {
+  times = tasks.map_index(crowd.size + 1, i => {
+    if i < crowd.size {
+      expect crowd[i].get(path).status() == 200
+      return 0s
+    }
+
+    wait(1.5s)  // for the crowd to sign in
+    began = checkpoint().at
+    _ = enter(chemist)
+    Duration.from_ms(checkpoint().at - began)
+  })
+
+  times[crowd.size]
+}
+
+// In a test a statement takes no time, so the whole database is slowed down instead.
+const statement_time = 200ms
+
+test "one account's slow searches don't hold up another plant's samples" {
+  with_server(() => {
+    People { north, south, .. } = two_plants()
+    set_peer("sql", :slow(statement_time))
+    alone = time_to_enter(south)
+    expect time_to_enter(south, List.filled(60, north), "/samples/count") < alone + statement_time
   })
 }
