@@ -11,6 +11,7 @@ import server/db { Db }
 import server/db_query
 import server/http
 import server/mail
+import server/slots
 import ./access { Role }
 import ./accounts
 import ./bands
@@ -26,6 +27,10 @@ claim never uses access.own_samples except [samples.try_to_store]
 
 // Every filter and sort order is applied to rows that the caller may see.
 claim never uses db_query.table except [queries.sample_table]
+
+// A search can be slow, so it's only ever run in a slot, and can't take every connection.
+claim before queries.page(_, _, _, _) inside slots.run_when_free { true }
+claim before queries.count(_, _, _) inside slots.run_when_free { true }
 
 fn add_routes(edit router: http.Router<Text>, relay: mail.Relay, sender: smtp.Address) {
   from relay

@@ -1,7 +1,8 @@
 import tasks
 import server/scenarios { TestClient, checkpoint, set_peer, wait }
 import ./scenes {
-  Entry, add_chemist, add_corporate, enter, ids_on_all_pages, set_up_plant, with_server,
+  Entry, add_chemist, add_corporate, enter, ids_on_all_pages, post_search, set_up_plant,
+  with_server,
 }
 
 with scenarios
@@ -102,31 +103,53 @@ test "a bad filter, sort order or page is refused" {
   })
 }
 
-// How long `chemist` takes to enter a sample, while each of `crowd` waits for a reply from `path`.
-fn time_to_enter(chemist: TestClient, crowd: [TestClient] = [], path: Str = "") -> Duration {
-  times = tasks.map_index(crowd.size + 1, i => {
-    if i < crowd.size {
-      expect crowd[i].get(path).status() == 200
-      return 0s
-    }
-
-    wait(1.5s)  // for the crowd to sign in
-    began = checkpoint().at
-    _ = enter(chemist)
-    Duration.from_ms(checkpoint().at - began)
+// Sixty searches, which `clients` share. Each is saved first, if it's to be run as a saved one.
+fn crowd_of(clients: [TestClient], route: Str) -> List<(TestClient, Text)> {
+  paths = clients.map(client => {
+    route.replace(":id", "{post_search(client, "All", "").int_at("id")}")
   })
 
-  times[crowd.size]
+  List.filled_by(60, i => (copy clients[i % clients.size], copy paths[i % clients.size]))
 }
 
-// In a test a statement takes no time, so the whole database is slowed down instead.
-const statement_time = 200ms
+// In a test a statement takes no time. So this slows the database down until the crowd has signed
+// in, makes the statements that it's then running take five seconds, and lets `call`'s be quick.
+fn expect_no_wait(crowd: [(TestClient, Text)], call: concurrent fn()) {
+  set_peer("sql", :slow(100ms))
+  _ = tasks.map_index(crowd.size + 1, i => {
+    if crowd.get(i) is some((client, path)) {
+      expect client.get(path).status() == 200
+      return
+    }
 
-test "one account's slow searches don't hold up another plant's samples" {
+    wait(1.5s)
+    set_peer("sql", :slow(5s))
+    wait(200ms)
+    set_peer("sql", :ok)
+    began = checkpoint().at
+    call()
+    expect Duration.from_ms(checkpoint().at - began) < 1s
+  })
+}
+
+const search_routes: [Str; 4] = [
+  "/samples", "/samples/count", "/searches/:id/samples", "/searches/:id/count",
+]
+
+test "slow searches don't hold up a new sample, however many accounts send them" {
+  set_time_limit(120s)
   with_server(() => {
     People { north, south, .. } = two_plants()
-    set_peer("sql", :slow(statement_time))
-    alone = time_to_enter(south)
-    expect time_to_enter(south, List.filled(60, north), "/samples/count") < alone + statement_time
+    searchers = [north] + List.filled_by(each(0, 9), i => add_corporate("engineer-{i}"))
+    expect_no_wait(crowd_of(searchers, each(search_routes)), () => { _ = enter(south) })
+  })
+}
+
+test "one account's slow searches don't hold up another's" {
+  set_time_limit(120s)
+  with_server(() => {
+    People { north, south, .. } = two_plants()
+    crowd = crowd_of([north], each(search_routes))
+    expect_no_wait(crowd, () => { expect south.get("/samples/count").int_at("count") == 2 })
   })
 }
