@@ -4,16 +4,19 @@ import json { Json }
 import sql { Row }
 import server/db { Page, Tx }
 import server/db_query { Query, column }
-import server/http
+import server/http { SignedIn }
 import server/owned
 import server/row
 import server/verbs { Verbs }
 import ./access { Samples, Viewer }
 import ./samples { Sample, SampleView }
+import ./turns
 
 pub fn add_routes(edit router: http.Router<Text>) {
-  router.query("GET /samples", list_samples)
-  router.query("GET /samples/count", count_samples)
+  router.with(turns.route_options, group => {
+    group.read("GET /samples", list_samples)
+    group.read("GET /samples/count", count_samples)
+  })
 }
 
 // The ratio isn't a field, since a filter on the rounded one could disagree with the flag. Clients
@@ -102,10 +105,12 @@ pub fn count(viewer: Viewer, edit tx: Tx, query: Query) -> Count {
 
 data Wanted is http.Query { filter: Text = "", sort: Text = "" }
 
-fn list_samples(viewer: Viewer, edit tx: Tx, wanted: Wanted, paging: Paging) -> Page<SampleView> {
-  page(viewer, edit tx, build(viewer, wanted.filter, wanted.sort), paging)
+fn list_samples(caller: SignedIn<Text>, wanted: Wanted, paging: Paging) -> Page<SampleView> {
+  turns.in_turn(caller, (viewer, tx) => {
+    page(viewer, edit tx, build(viewer, wanted.filter, wanted.sort), paging)
+  })
 }
 
-fn count_samples(viewer: Viewer, edit tx: Tx, wanted: Wanted) -> Count {
-  count(viewer, edit tx, build(viewer, wanted.filter))
+fn count_samples(caller: SignedIn<Text>, wanted: Wanted) -> Count {
+  turns.in_turn(caller, (viewer, tx) => count(viewer, edit tx, build(viewer, wanted.filter)))
 }

@@ -4,7 +4,7 @@ import error
 import json { Json }
 import sql { Row }
 import server/db { Page, Tx }
-import server/http { Created }
+import server/http { Created, SignedIn }
 import server/owned
 import server/row
 import server/row_ids { Id }
@@ -13,13 +13,16 @@ import ./access { Searches, Viewer }
 import ./label { Label }
 import ./queries { Count, Paging }
 import ./samples { SampleView }
+import ./turns
 
 pub fn add_routes(edit router: http.Router<Text>) {
   router.change("POST /searches", add_search)
   router.query("GET /searches", list_searches)
   router.change("DELETE /searches/:id", delete_search)
-  router.query("GET /searches/:id/samples", list_matches)
-  router.query("GET /searches/:id/count", count_matches)
+  router.with(turns.route_options, group => {
+    group.read("GET /searches/:id/samples", list_matches)
+    group.read("GET /searches/:id/count", count_matches)
+  })
 }
 
 const max_searches = 200  // for each account
@@ -57,12 +60,16 @@ fn find_search(viewer: Viewer, edit tx: Tx, id: Id<Searches>) -> Search {
   error.found(tx.find<Search>(access.own_searches(viewer), id))
 }
 
-fn list_matches(viewer: Viewer, edit tx: Tx, id: Id<Searches>, paging: Paging) -> Page<SampleView> {
-  search = find_search(viewer, edit tx, id)
-  queries.page(viewer, edit tx, queries.build(viewer, search.filter, search.sort), paging)
+fn list_matches(caller: SignedIn<Text>, id: Id<Searches>, paging: Paging) -> Page<SampleView> {
+  turns.in_turn(caller, (viewer, tx) => {
+    search = find_search(viewer, edit tx, id)
+    queries.page(viewer, edit tx, queries.build(viewer, search.filter, search.sort), paging)
+  })
 }
 
-fn count_matches(viewer: Viewer, edit tx: Tx, id: Id<Searches>) -> Count {
-  search = find_search(viewer, edit tx, id)
-  queries.count(viewer, edit tx, queries.build(viewer, search.filter))
+fn count_matches(caller: SignedIn<Text>, id: Id<Searches>) -> Count {
+  turns.in_turn(caller, (viewer, tx) => {
+    search = find_search(viewer, edit tx, id)
+    queries.count(viewer, edit tx, queries.build(viewer, search.filter))
+  })
 }
