@@ -171,6 +171,33 @@ test "a retry doesn't store a sample twice, even after the library has forgotten
   })
 }
 
+test "a retry is recognized when its JSON is written another way" {
+  with_server(() => {
+    ann = north_chemist().with_header("idempotency-key", "k")
+    first = post_sample(ann)
+    retry = ann.post(
+      "/samples",
+      """
+        \{"ph": 9.40, "pressure_kpa": 12000, "phosphate_ug_l": 5000, "sodium_ug_l": 3000,
+          "taken_at": "2027-03-01T02:00:00-06:00", "boiler": "B1"\}
+        """,
+    )
+
+    expect retry.status() == 201 and retry.body == first.body and stored_count() == 1
+  })
+}
+
+test "a retry is recognized after its key has been used for another sample" {
+  with_server(() => {
+    ann = north_chemist().with_header("idempotency-key", "k")
+    first = post_sample(ann)
+    move_clock(25h)
+    _ = enter(ann, Entry { ph: 9.5 })
+    retry = post_sample(ann)
+    expect retry.status() == 201 and retry.body == first.body and stored_count() == 2
+  })
+}
+
 test "a sample isn't taken for a retry unless its chemist, its key and its values are the same" {
   with_server(() => {
     (ann, al) = (north_chemist(), add_chemist("al", "north"))
