@@ -211,6 +211,61 @@ test "a sample isn't taken for a retry unless its chemist, its key and its value
   })
 }
 
+type Who = ann | al
+type Key = first | second
+type Values = in_band | flagged
+type Spelling = usual | spaced | local_time
+data Request { who: Who, key: Key, values: Values }
+type Step = send(Request, Spelling) | skip_a_day
+type Steps = List<Step> where it.size <= 20
+
+fn Values.spelled(self, spelling: Spelling) -> Text {
+  entry = Entry { ph: if self is :flagged { 10.5 } else { 9.4 } }
+  match spelling {
+    :usual => json.encode(entry)
+    :spaced => json.encode(entry).replace(",", ", ")
+    :local_time => json.encode(Entry { ..entry, taken_at: "2027-03-01T02:00:00-06:00" })
+  }
+}
+
+test "a request is a retry exactly when its chemist, key and values were sent before" (
+  steps: Steps,
+) {
+  set_time_limit(120s)
+  with_server(() => {
+    chemists = [north_chemist(), add_chemist("al", "north")]
+    var replies = Map<Request, Text>(), used_today = Set<(Who, Key)>()
+    for step in steps {
+      :send(request, spelling) = step else {
+        move_clock(25h)
+        used_today = Set()
+        continue
+      }
+
+      client = chemists[Int(request.who)].with_header("idempotency-key", request.key.name)
+      reply = client.post("/samples", request.values.spelled(spelling))
+      is_key_free = used_today.add((request.who, request.key))
+      if replies.get(request) is some(first) {
+        expect reply.status() == 201 and reply.body == first
+      } else if is_key_free {
+        expect reply.status() == 201
+        replies[request] = reply.body
+      } else {
+        expect reply.status() == 409 and reply.text_at("code") == "key_reused"
+      }
+    }
+
+    expect stored_count() == replies.size
+  })
+}
+
+test "an empty idempotency key is refused, since it wouldn't make a retry safe" {
+  with_server(() => {
+    ann = north_chemist().with_header("idempotency-key", " ")
+    expect post_sample(ann).status() == 400 and stored_count() == 0
+  })
+}
+
 test "a retry has the hash that earlier builds stored" {
   new = json.decode<NewSample>(json.encode(Entry {}))
   expect codec.hex(hash_request(2, "k", new))
