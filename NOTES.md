@@ -38,8 +38,8 @@
 - pH is 0 to 14. One with more than two decimal places is refused, and never rounded.
 - `taken_at` needs an offset from UTC, and can't be before 1900 or over five minutes ahead. It's
   kept to the microsecond.
-- For a day, an idempotency key can't be used for a different request. After that it can, but the same
-  chemist's key with the same values is always a retry.
+- For a day, an idempotency key can't be used for a different sample. After that it can, but the same
+  chemist's key with the same values is always a retry, however its JSON is written.
 - A boiler is just a name on a sample, and "b1" isn't "B1". Like any name, it's one line of up to 100
   characters, with no space at either end.
 - A plant's id is up to 40 lower-case letters, digits or hyphens. A plant can't be changed or removed.

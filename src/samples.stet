@@ -7,6 +7,7 @@ import sql { Row }
 import time { Date }
 import server/db { Tx }
 import server/http { Created }
+import server/repeats
 import server/row
 import server/row_ids { Id }
 import server/verbs { Verbs }
@@ -16,7 +17,8 @@ import ./label { Label }
 import ./plants { Plant }
 
 pub fn add_routes(edit router: http.Router<Text>) {
-  router.change("POST /samples", add_sample)
+  // The library would compare a retry's bytes, so the handler looks at the key itself.
+  router.change("POST /samples", add_sample, key: :ignored)
   router.query("GET /samples/:id", show_sample)
 }
 
@@ -104,9 +106,11 @@ fn is_possible_time(taken_at: Moment, now: Moment) -> Bool {
   earliest_sample.start_of_day() <= taken_at <= now + allowed_clock_error
 }
 
-data RetryKey is http.Header { idempotency_key: Text? }
+type KeyText = Text where not it.is_empty(), "can't be empty"
+data RetryKey { idempotency_key: KeyText? }
+RetryKey is http.Header { null_is_none = false }
 
-// The library forgets an idempotency key after a day, so a sample keeps a hash of its request.
+// A sample keeps a hash of its request, so a retry is recognized however late it comes.
 type RequestHash = [u8; 32]
 
 // A test has one of these written out, since a change would make earlier requests count as new.
@@ -114,9 +118,29 @@ fn hash_request(account: Int, key: Str, new: NewSample) -> RequestHash {
   sha256.sha256("{account} {json.quote(key)} {json.encode(new)}")
 }
 
+// Keeps a key for these values for a day. Returns false if it's being kept for others.
+fn reserve_key(
+  chemist: Chemist,
+  edit tx: Tx,
+  request: http.Request,
+  key: Str,
+  new: NewSample,
+) -> Bool {
+  match tx.once(repeats.key(request, "{chemist.id}", key, compared: new), _ => true) {
+    :first(_) | :repeat(_) => true
+    :different => false
+    :running => fail repeats.still_running()
+  }
+}
+
+fn key_reused() -> error.Error {
+  error.new_with_cause(409, "That key was for another sample.", :key_conflict, code: "key_reused")
+}
+
 fn add_sample(
   chemist: Chemist,
   edit tx: Tx,
+  request: http.Request,
   new: NewSample,
   retry: RetryKey,
 ) -> Created<SampleView> {
@@ -149,6 +173,11 @@ fn add_sample(
   plant = row.required(tx.one<Plant>("select * from {access.own_plant(chemist)}"))
   reading = new.reading.value
   request_hash = retry.idempotency_key.map(key => hash_request(chemist.id, key, new))
+  if retry.idempotency_key is some(key) and not reserve_key(chemist, edit tx, request, key, new) {
+    earlier = find_earlier(chemist, edit tx, request_hash) else fail key_reused()
+    return Created(earlier.view())
+  }
+
   loop {
     sample = Sample {
       id: new_id(),

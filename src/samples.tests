@@ -252,6 +252,7 @@ test "a request is a retry exactly when its chemist, key and values were sent be
         replies[request] = reply.body
       } else {
         expect reply.status() == 409 and reply.text_at("code") == "key_reused"
+        expect reply.header("x-key-conflict") == "key_reused"
       }
     }
 
