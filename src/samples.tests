@@ -98,6 +98,15 @@ test "an impossible sample is refused" {
   })
 }
 
+test "a boiler's name can't hide a character that would keep its sample out of a search" {
+  with_server(() => {
+    ann = north_chemist()
+    for boiler in ["\u{feff}B1", "B1\u{200b}", "B\u{ad}1", "\u{200b}"] {
+      expect post_sample(ann, Entry { boiler }).status() == 400
+    }
+  })
+}
+
 test "a sample's date is the date at its plant" {
   with_server(() => {
     ann = north_chemist("America/Chicago")
