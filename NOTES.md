@@ -41,7 +41,8 @@
 - For a day, an idempotency key can't be used for a different sample. After that it can, but the same
   chemist's key with the same values is always a retry, however its JSON is written.
 - A boiler is just a name on a sample, and "b1" isn't "B1". Like any name, it's one line of up to 100
-  characters, with no space at either end.
+  characters, with no space at either end. It has no invisible character, apart from the joiners and
+  selectors that some scripts and emoji need.
 - A plant's id is up to 40 lower-case letters, digits or hyphens. A plant can't be changed or removed.
 - Nor can an account be changed, so remove it and add another. Its samples stay.
 - Another plant's sample, or someone else's saved search, gets 404.
