@@ -1,7 +1,8 @@
 #!/usr/bin/env python3
 """Runs the built server. Chemists enter samples at the same time, and every answer is compared with
-one that's worked out here in exact fractions. Then it sends the largest and oddest requests."""
-import json, os, random, subprocess, time, urllib.error, urllib.parse, urllib.request
+one that's worked out here in exact fractions. Then it sends the largest and oddest requests, and
+sees that entering a sample stays quick when the table is huge."""
+import contextlib, json, os, random, subprocess, time, urllib.error, urllib.parse, urllib.request
 from concurrent.futures import ThreadPoolExecutor
 from fractions import Fraction
 
@@ -132,12 +133,37 @@ def check_server():
     check_largest_requests(corporate, len(samples))
 
 
-settings = {"ADMIN_TOKEN": ADMIN, "SMTP": "log", "MAIL_FROM": "records@example.com"}
-with open("server.log", "w") as log:
-    server = subprocess.Popen([os.environ["PROGRAM"]], env=os.environ | settings, stdout=log, stderr=log)
-try:
+def check_entry_is_quick():
+    wait_until_up()
+    token = add_account(name="Di", role="chemist", plant=PLANTS[0], email="a@example.com")
+    brackets, rng, times = call(token, "/bands"), random.Random(0), []
+    for _ in range(21):
+        began = time.monotonic()
+        call(token, "/samples", near_a_limit(rng, brackets), 201)
+        times.append(time.monotonic() - began)
+    assert sorted(times)[10] < 0.05, times
+
+
+def as_if_tables_were_huge(url):
+    """Postgres then takes a scan of the samples to be very costly, and compiles any plan with one."""
+    return url + ("&" if "?" in url else "?") + "options=-c%20cpu_tuple_cost%3D1000"
+
+
+@contextlib.contextmanager
+def server_on(database_url):
+    settings = {"ADMIN_TOKEN": ADMIN, "SMTP": "log", "MAIL_FROM": "records@example.com"}
+    env = os.environ | settings | {"DATABASE_URL": database_url}
+    with open("server.log", "a") as log:
+        server = subprocess.Popen([os.environ["PROGRAM"]], env=env, stdout=log, stderr=log)
+    try:
+        yield
+    finally:
+        server.terminate()
+        server.wait()
+    assert server.returncode == 0
+
+
+with server_on(os.environ["DATABASE_URL"]):
     check_server()
-finally:
-    server.terminate()
-    server.wait()
-assert server.returncode == 0
+with server_on(as_if_tables_were_huge(os.environ["DATABASE_URL"])):
+    check_entry_is_quick()
