@@ -118,7 +118,8 @@ fn hash_request(account: Int, key: Str, new: NewSample) -> RequestHash {
   sha256.sha256("{account} {json.quote(key)} {json.encode(new)}")
 }
 
-// Keeps a key for these values for a day. Returns false if it's being kept for others.
+// Keeps a key for these values for a day. Returns false if it's already taken, and the request then
+// mustn't write.
 fn reserve_key(
   chemist: Chemist,
   edit tx: Tx,
@@ -127,8 +128,8 @@ fn reserve_key(
   new: NewSample,
 ) -> Bool {
   match tx.once(repeats.key(request, "{chemist.id}", key, compared: new), _ => true) {
-    :first(_) | :repeat(_) => true
-    :different => false
+    :first(_) => true
+    :repeat(_) | :different => false
     :running => fail repeats.still_running()
   }
 }
@@ -213,6 +214,9 @@ fn try_to_store(chemist: Chemist, edit tx: Tx, sample: Sample, request_hash: Req
     items.size == 1 and items[0].sample == sample
   }
 
+  // Postgres prices `insert_all` as a scan of the table, though it runs none. With millions of
+  // samples it would compile the statement each time, which takes far longer than running it.
+  tx.execute("set local jit = off")
   added = NewRow { sample, request_hash }
   tx.insert_all(access.own_samples(chemist), [added], on_conflict: "do nothing") == 1
 }
