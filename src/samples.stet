@@ -232,5 +232,7 @@ fn find_earlier(chemist: Chemist, edit tx: Tx, request_hash: RequestHash?) -> Sa
 
 // Another plant's sample gets 404, as if it didn't exist.
 fn show_sample(viewer: Viewer, edit tx: Tx, id: Id<Samples>) -> SampleView {
+  claim if succeeds { viewer.may_see(result.plant) }
+
   error.found(tx.find<Sample>(access.visible_samples(viewer), id)).view_for(viewer)
 }
