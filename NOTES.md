@@ -14,9 +14,19 @@
 6. **Which account does an engineer get?** SPEC.md names only chemists and corporate staff. Here an
    engineer gets one of those two, so there's no read-only account for a single plant.
 7. **Should samples be mailed again if the relay refuses their mail outright?** Here they aren't, even
-   if it refused every copy, as it may for a mistyped address. The refusal is only logged.
+   if it refused every copy, as it may for a mistyped address. The refusal is only logged, and
+   replacing the chemist doesn't bring those mails back, so this is an exception to rule 5. They could
+   instead be tried each morning until someone gets them, which would keep mailing a bad address.
 8. **Should samples that an earlier build numbered get new ids?** Their gaps still show how many
    samples other plants entered then. Here they keep them, since mails have quoted them.
+9. **Should a misspelled search be refused?** Here an unknown query parameter is ignored, so
+   `/samples/count?out_of_band=true` counts every sample. And `ratio_level = "HIGH"`, as the mail
+   spells it, matches none, since the levels are in lower case.
+10. **Should a plant list its boilers?** Here any name is taken, so a typo makes a new boiler, and
+    its sample is left out of a search for the real one. So does an accent that's typed as a separate
+    character, though the two names look alike.
+11. **Does it matter that a chemist can guess how busy other plants are?** A search can take longer
+    when they have more samples, and the ids of accounts and saved searches count everyone's.
 
 ## Rules that must always hold
 
@@ -48,11 +58,13 @@
 - Another plant's sample, or someone else's saved search, gets 404.
 - A sample's id is the millisecond that it was entered and three random digits, so ids rise with time
   and say nothing of other plants' samples. One that an earlier build numbered keeps its number.
+- In a filter, a plain date that's compared with `taken_at` means midnight UTC. `date` is the plant's.
 - Samples that a sort order leaves tied go by id, in the direction of its last field.
 - A page has up to 200 samples, or 100 of anything else.
 - Each copy of the server runs eight pages or counts of samples at once, and four for one account.
   The rest wait their turn, and get 429 after 20 seconds. One that takes over 30 seconds in all gets 504.
 - An account may save 200 searches, each with its own name and a filter of up to 4,000 bytes.
+- `/healthz` says that the server is up, even while the database isn't.
 - A plant's first mail is the morning after it's added. One that's overdue when the server starts is
   sent at once.
 - Each of a plant's chemists gets their own copy, unless they're removed before it's sent. While a

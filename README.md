@@ -58,7 +58,7 @@ Add a plant and its chemist, enter a sample, and look for upsets:
 | `GET /searches/:id/samples`, `GET /searches/:id/count` | its owner | Runs a saved search |
 | `GET /healthz` | anyone | |
 
-A chemist sees their own plant. Corporate staff and the admin see every plant. A list has `items` and, unless it's the last page, a `next` to send back as `after`. `limit` makes a page shorter.
+A chemist sees their own plant. Corporate staff and the admin see every plant. A list has `items` and, unless it's the last page, a `next` to send back as `after`. `limit` makes a page shorter. Searches take turns, and one that has waited 20 seconds gets 429.
 
 A filter has `=`, `!=`, `<`, `<=`, `>`, `>=`, `in (…)`, `contains`, `and`, `or`, `not` and parentheses, as in `plant = "north" and (ph < 9 or ratio_level = "high")`. A sort order is a list of fields, with a minus for descending, and is `-taken_at` by default. Both can use these fields:
 
@@ -87,7 +87,7 @@ Of judging (src/chemistry.stet), for every reading that the service accepts:
 Of storing and showing a sample (src/samples.stet):
 
 - The record that's handed to the database has the boiler, time and reading that were entered, the band, levels and flag that judging gives them, and the chemist's own plant and account. Its `date` is only tested.
-- A sample is shown with the values, band, levels and flag of its record, and isn't judged again.
+- Turning a record into a reply keeps its values, band, levels and flag, and doesn't judge it again. That each route and the mail show the stored record is only tested.
 
 Of keeping plants apart (src/access.stet, src/queries.stet and src/digests.stet):
 
@@ -114,5 +114,6 @@ On every call, the server checks that each sample that it shows to a chemist, or
 - That a chemist can't tell whether another plant has entered samples, by an id, a count, a cursor or a refusal. One test plays a scene with and without those samples, and compares every reply. Another tries every route on another plant's data. Neither looks at how long a reply takes. The ids of accounts and of saved searches are each one series, so their gaps do show how many of those were added.
 - That valid samples are accepted and read back as they were entered, and that one keeps its band and flag once the brackets differ.
 - That the database's copy of the brackets is the same as the code's, and that each of its rules refuses a bad write.
+- That slow searches don't hold up new samples, and that one account's don't hold up another's. It's proved only that each page or count waits for a turn.
 - Sign-in, filters, sorting, paging, the totals that counts give, saved searches and retries.
 - The daily mail: which samples it has, whom it reaches and when, including through crashes, outages and a change of chemists. It's tested against a fake relay, and not a real one.
