@@ -62,7 +62,8 @@
 - Samples that a sort order leaves tied go by id, in the direction of its last field.
 - A page has up to 200 samples, or 100 of anything else.
 - Each copy of the server runs eight pages or counts of samples at once, and four for one account.
-  The rest wait their turn, and get 429 after 20 seconds. One that takes over 30 seconds in all gets 504.
+  The rest wait their turn, and get 429 after 20 seconds. One that takes over 30 seconds in all
+  gets 504.
 - An account may save 200 searches, each with its own name and a filter of up to 4,000 bytes.
 - `/healthz` says that the server is up, even while the database isn't.
 - A plant's first mail is the morning after it's added. One that's overdue when the server starts is
