@@ -1,7 +1,7 @@
 import tasks
 import server/scenarios {
-  Checkpoint, TestClient, becomes_true, checkpoint, kill, last_as_reply, move_clock, set_peer,
-  start, wait,
+  Behavior, Checkpoint, TestClient, becomes_true, checkpoint, kill, last_as_reply, move_clock,
+  set_peer, set_peer_behavior, start, wait,
 }
 import server/test_db
 import ./scenes {
@@ -223,17 +223,102 @@ test "samples that are entered as the digest is made are each in one digest, wha
   })
 }
 
-test "a mail that the relay refuses outright is given up and logged, and the next day's still goes" {
+// ## Mail that the relay refuses
+
+// From now on, the relay gives this reply to that person's address.
+fn answer_for(name: Str, code: Int) {
+  behavior = Behavior { response: :status(code), path: "{name}@example.com" }
+  set_peer_behavior("smtp", behavior, optional: true)
+}
+
+// A copy that's refused doesn't reach the fake relay's list of calls, so this goes by the log.
+fn refusals(since: Checkpoint) -> Int {
+  since.log_lines().count(line => line.contains("the mail was refused"))
+}
+
+// The date and the samples of each mail that this person got, by date.
+fn dated_mails(since: Checkpoint, name: Str) -> List<(Text, List<Int>)> {
+  since.outgoing_calls("MAIL {name}@example.com")
+    .map(call => last_as_reply([call]))
+    .map(
+      got => (copy got.header("subject").trim_prefix("Plant north, ").cut(':').0, ids_in(got.body))
+    )
+    .sorted()
+}
+
+fn remove_account(id: Int) { expect admin().delete("/accounts/{id}").status() == 204 }
+
+test "a refused mail goes to the chemist's replacement the next morning, even after a restart" {
   with_server(() => {
     (ann, since) = (north_chemist(), checkpoint())
-    _ = flag(ann)
-    set_peer("smtp", :status(550))
+    id = flag(ann)
+    answer_for("ann", 550)
     skip_to("2027-03-02T06:00:00Z")
-    expect test_db.rows("select id from st_jobs where status = 'given_up'").size == 1
     expect since.was_logged("the mail was refused (550")
-    set_peer("smtp", :ok)
-    id = flag(ann, "2027-03-02T05:00:00Z")
+    remove_account(2)
+    _ = add_chemist("bea", "north")
+    kill()
+    start([])
+
+    skip_to("2027-03-03T05:59:00Z")
+    expect since.outgoing_calls("MAIL").is_empty()
+    for day in ["03", "04"] {
+      skip_to("2027-03-{day}T06:00:00Z")
+      expect dated_mails(since, "bea") == [("2027-03-01", [id])]
+    }
+
+    expect since.outgoing_calls("MAIL").size == 1 and refusals(since) == 1
+  })
+}
+
+test "refused mails are offered once each morning, and keep their own dates and samples" {
+  with_server(() => {
+    (ann, since) = (north_chemist(), checkpoint())
+    first = flag(ann)
+    set_peer("smtp", :status(each(550, 554)))
+    skip_to("2027-03-02T06:00:00Z")
+    second = flag(ann, "2027-03-02T05:00:00Z")
+    skip_to("2027-03-03T05:59:00Z")
+    expect refusals(since) == 1
     skip_to("2027-03-03T06:00:00Z")
-    expect mailed(since, "ann").last() == some([id])
+    expect refusals(since) == 3
+
+    set_peer("smtp", :ok)
+    for day in ["04", "05"] {
+      skip_to("2027-03-{day}T06:00:00Z")
+      expect dated_mails(since, "ann") == [("2027-03-01", [first]), ("2027-03-02", [second])]
+    }
+  })
+}
+
+test "a mail that one chemist got isn't offered again to one whose copy was refused" {
+  with_server(() => {
+    (ann, since) = (north_chemist(), checkpoint())
+    (id, _) = (flag(ann), add_chemist("bea", "north"))
+    answer_for("ann", 550)
+    for day in ["02", "03"] { skip_to("2027-03-{day}T06:00:00Z") }
+    expect mailed(since, "bea") == [[id]] and since.outgoing_calls("MAIL").size == 1
+    expect refusals(since) == 1
+  })
+}
+
+test "a mail goes out the next morning if one copy is refused and the other's chemist is removed" {
+  with_server(() => {
+    (ann, since) = (north_chemist(), checkpoint())
+    (id, _) = (flag(ann), add_chemist("bea", "north"))
+    answer_for("ann", 550)
+    answer_for("bea", 451)
+    skip_to("2027-03-02T06:00:00Z")
+
+    // At the later time, Bea's copy isn't due to be tried again until after the morning's mail.
+    skip_to(each("2027-03-02T07:00:00Z", "2027-03-03T05:59:00Z"))
+    remove_account(3)
+    answer_for("ann", 250)
+    for day in ["03", "04"] {
+      skip_to("2027-03-{day}T06:00:00Z")
+      expect dated_mails(since, "ann") == [("2027-03-01", [id])]
+    }
+
+    expect since.outgoing_calls("MAIL").size == 1 and is_caught_up()
   })
 }
