@@ -322,3 +322,126 @@ test "a mail goes out the next morning if one copy is refused and the other's ch
     expect since.outgoing_calls("MAIL").size == 1 and is_caught_up()
   })
 }
+
+// After an outage, a queued copy can be tried before the overdue morning's mail is made. This gets
+// that order by moving the morning to before the refusal.
+test "a copy that's refused as the morning begins isn't tried again until the next one" {
+  with_server(() => {
+    (ann, since) = (north_chemist(), checkpoint())
+    id = flag(ann)
+    answer_for("ann", 451)
+    skip_to("2027-03-02T06:00:00Z")
+    answer_for("ann", 550)
+    skip_to("2027-03-03T05:59:00Z")
+    with db.Pool = db.new_pool(), db.Db = test_db.of_scene() {
+      db.transaction(tx => tx.execute("update plant set digest_due_at = '2027-03-03T05:00:00Z'"))
+    }
+
+    wait(5s)
+    expect is_caught_up() and refusals(since) == 1
+    answer_for("ann", 250)
+    skip_to("2027-03-04T06:00:00Z")
+    expect mailed(since, "ann") == [[id]]
+  })
+}
+
+// ## A model of the mail
+
+type Person = ann | bea
+
+// What the relay does with a person's copies for a day, unless they have no account that day.
+table Fate    | code: Int {
+  taken       | 250
+  deferred    | 451
+  refused     | 550
+  turned_away | 554
+  removed     | 250
+}
+
+data Day { fates: [Fate; 2], has_upset: Bool, has_restart: Bool }
+type Days = List<Day> where it.size <= 5
+
+data ModelMail { date: Text, ids: List<Int>, queued_for: List<Person>, taken_for: List<Person> }
+data Model { unmailed: List<Int> = [], mails: List<ModelMail> = [], refusals: Int = 0 }
+
+fn Model.try_copies(edit self, fates: [Fate; 2]) {
+  for edit each in @mails {
+    for person in replace(edit each.queued_for, []) {
+      match fates[Int(person)] {
+        :taken => each.taken_for.push(person)
+        :deferred => each.queued_for.push(person)
+        :refused | :turned_away => @refusals += 1
+        :removed => {}
+      }
+    }
+  }
+}
+
+fn Model.morning_after(edit self, date: Str, fates: [Fate; 2]) {
+  chemists = Person.all.filter(person => fates[Int(person)] is not :removed)
+  if not chemists.is_empty() and not @unmailed.is_empty() {
+    @mails.push(ModelMail { date, ids: replace(edit @unmailed, []), queued_for: [], taken_for: [] })
+  }
+
+  for edit each in @mails {
+    if each.taken_for.is_empty() and each.queued_for.is_empty() { each.queued_for = chemists }
+  }
+}
+
+// Adds and removes north's chemists, and sets the relay's answers.
+fn arrange(edit chemists: Map<Person, (Int, TestClient)>, fates: [Fate; 2]) {
+  for person in Person.all {
+    fate = fates[Int(person)]
+    answer_for(person.name, fate.code)
+    if fate is :removed {
+      if chemists.swap_remove(person) is some((account, _)) { remove_account(account) }
+    } else if not chemists.has(person) {
+      client = add_chemist(person.name, "north")
+      accounts = admin().get("/accounts")
+      chemists[person] = (accounts.int_at("items.{accounts.int_at("items.size") - 1}.id"), client)
+    }
+  }
+}
+
+fn expect_mail_as_modeled(days: [Day]) {
+  for plant in ["north", "south"] { set_up_plant(plant) }
+  (_, since) = (add_chemist("bo", "south"), checkpoint())
+  var model = Model {}, chemists = Map<Person, (Int, TestClient)>(), flagged = List<Int>()
+  good_day = Day { fates: [:taken, :taken], has_upset: false, has_restart: false }
+  for at, day in copy days + [good_day] {
+    (date, tomorrow) = ("2027-03-0{at + 1}", "2027-03-0{at + 2}")
+    arrange(edit chemists, day.fates)
+    if day.has_upset and chemists.values().first() is some((_, chemist)) {
+      id = flag(chemist, "{date}T05:00:00Z")
+      flagged.push(id)
+      model.unmailed.push(id)
+    }
+
+    if day.has_restart {
+      kill()
+      start([])
+    }
+
+    skip_to("{tomorrow}T05:00:00Z")
+    model.try_copies(day.fates)
+    skip_to("{tomorrow}T06:00:00Z")
+    model.morning_after(date, day.fates)
+    model.try_copies(day.fates)
+
+    expect refusals(since) == model.refusals
+    for person in Person.all {
+      theirs = model.mails.filter(each => each.taken_for.has(person))
+      expect dated_mails(since, person.name) == theirs.map(each => (each.date, each.ids))
+    }
+  }
+
+  // Whatever the model says, each flagged sample has reached north in one mail, and only north.
+  different_mails = Set.of(dated_mails(since, "ann") + dated_mails(since, "bea")).keys()
+  expect different_mails.flat_map(((_, ids)) => ids).sorted() == flagged.sorted()
+  expect mailed(since, "bo").is_empty() and is_caught_up()
+}
+
+test "a mail is offered until a copy is taken, whatever the relay and the admin do" (days: Days) {
+  set_time_limit(120s)
+  with_server(() => expect_mail_as_modeled(days))
+}
