@@ -13,10 +13,6 @@
 5. **May a sample be corrected?** SPEC.md doesn't say, so here none can be changed or deleted.
 6. **Which account does an engineer get?** SPEC.md names only chemists and corporate staff. Here an
    engineer gets one of those two, so there's no read-only account for a single plant.
-7. **Should samples be mailed again if the relay refuses their mail outright?** Here they aren't, even
-   if it refused every copy, as it may for a mistyped address. The refusal is only logged, and
-   replacing the chemist doesn't bring those mails back, so this is an exception to rule 5. They could
-   instead be tried each morning until someone gets them, which would keep mailing a bad address.
 8. **Should samples that an earlier build numbered get new ids?** Their gaps still show how many
    samples other plants entered then. Here they keep them, since mails have quoted them.
 9. **Should a misspelled search be refused?** Here an unknown query parameter is ignored, so
@@ -36,8 +32,9 @@
    higher bracket's. More pressure never gives a wider band.
 4. As a chemist, I never see, count or add another plant's samples, and no other plant's chemist
    sees mine. Corporate staff see every plant.
-5. Each flagged sample of my plant is listed or counted in one day's mail, even after an outage, and
-   nobody outside the plant is mailed it.
+5. Each flagged sample of my plant is listed or counted in exactly one day's mail, even after an
+   outage, and that mail is never given up until the relay has taken it for one of my plant's
+   chemists. Nobody outside the plant is mailed it.
 6. A sample that was accepted is kept as I entered it, and a retry with the same idempotency key
    doesn't store it twice.
 
@@ -69,8 +66,14 @@
 - A plant's first mail is the morning after it's added. One that's overdue when the server starts is
   sent at once.
 - Each of a plant's chemists gets their own copy, unless they're removed before it's sent. While a
-  plant has no chemist, its flagged samples wait for the next one. So does a mail whose chemists were
-  all removed before it was sent, which then goes out with the next morning's.
+  plant has no chemist, its flagged samples wait for the next one.
 - A mail lists up to 1,000 samples, with the latest dates first, and says how many more there are.
-- A mail is retried until the relay takes it or refuses it outright. A refusal is logged, and that
-  copy is given up. A crash just after the relay takes a mail can send the same one again.
+- A copy that the relay defers, or that can't be sent because the relay is down or won't let us sign
+  in, is retried every few minutes. Any other 5xx reply refuses the copy. That's logged, and the copy
+  isn't tried again that day.
+- A mail is sent once the relay has taken any chemist's copy. It's then never offered again, even to
+  a chemist whose copy was refused.
+- If every copy was refused, or its chemist removed, the mail goes to whoever the plant's chemists
+  are the next morning, and so on each morning. It keeps its own date and samples, and goes beside
+  that morning's new mail. One that an earlier build gave up isn't sent.
+- A crash just after the relay takes or refuses a copy can have that copy offered again.

@@ -69,7 +69,7 @@ A filter has `=`, `!=`, `<`, `<=`, `>`, `>=`, `in (…)`, `contains`, `and`, `or
 
 A sample's `ratio` is rounded for display, so it can't be filtered or sorted by. One that's shown as 2.800 can be `high` for a limit of 2.80.
 
-The mail goes out at 06:00 by the plant's clocks, if there's anything to report.
+The mail goes out at 06:00 by the plant's clocks, if there's anything to report. If the relay takes no chemist's copy, it goes out again each morning, to the plant's chemists at the time.
 
 ## What's proved, and what's tested
 
@@ -95,6 +95,10 @@ Of keeping plants apart (src/access.stet, src/queries.stet and src/digests.stet)
 - A chemist's filters, pages and counts start from the rows of `samples_at` for that plant.
 - A mail goes to one address, which was read from the database. Its chemist and its samples are asked of the same plant.
 
+Of sending a chemist's copy of the mail (src/digests.stet):
+
+- It's reported as taken just when the relay took it, and as refused just when the relay refused it. Saving that, and offering the mail again, are only tested.
+
 **The proofs stop at SQL and at JSON.** They know which function supplied a statement's rows, but not what the statement does. So they don't show that `samples_at` picks out one plant, that a token finds the right account, or that a record is written and read back unchanged. Nor do they show that a valid request is accepted. The proofs about requests and mail are of the functions that are there today, so a new function in src/access.stet could hand out any rows.
 
 ### Checked at run time
@@ -116,4 +120,4 @@ On every call, the server checks that each sample that it shows to a chemist, or
 - That the database's copy of the brackets is the same as the code's, and that each of its rules refuses a bad write.
 - That slow searches don't hold up new samples, and that one account's don't hold up another's. It's proved only that each page or count waits for a turn.
 - Sign-in, filters, sorting, paging, the totals that counts give, saved searches and retries.
-- The daily mail: which samples it has, whom it reaches and when, including through crashes, outages and a change of chemists. It's tested against a fake relay, and not a real one.
+- The daily mail: which samples it has, whom it reaches and when, including through crashes, outages, refusals and a change of chemists. One test compares it with a model, on generated runs of days. It's tested against a fake relay, and not a real one.

@@ -173,8 +173,8 @@ pub Migrations is db.Schema {
       "sample",
       "new.request_hash is not distinct from old.request_hash",
     ),
-    // `recipients` has the accounts that a digest is queued for or was sent to. While it's empty,
-    // the digest is waiting for a chemist.
+    // `recipients` has the accounts that a digest was last queued for, less any whose copy the
+    // relay refused while it was unsent.
     db.step(
       "create_digest",
       """
@@ -183,6 +183,27 @@ pub Migrations is db.Schema {
           date date not null,
           recipients bigint[] not null default array[]::bigint[],
           primary key (plant, date))
+        """,
+    ),
+    // `is_sent` says that the relay has taken a copy. Earlier builds showed that by removing the
+    // copy's job. A digest whose copies they had all given up counts as sent too.
+    db.step(
+      "add_digest_outcome",
+      """
+        alter table digest
+          add column is_sent boolean not null default false,
+          add column refused_at timestamptz;
+        update digest set is_sent = true where cardinality(recipients) > 0;
+        with untaken as (
+          select owner as plant, (value::jsonb ->> 'date')::date as date,
+            (value::jsonb ->> 'account')::bigint as account, status
+          from st_jobs where queue = 'digests')
+        insert into digest (plant, date, recipients)
+        select plant, date, array_agg(account) from untaken
+        where status <> 'given_up' group by plant, date
+        on conflict (plant, date) do update set is_sent = false, recipients = excluded.recipients
+        where digest.recipients <@ array(
+          select account from untaken where (plant, date) = (digest.plant, digest.date))
         """,
     ),
   ]

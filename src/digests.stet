@@ -1,5 +1,6 @@
 // Each morning, mails a plant's chemists its flagged samples. One transaction marks the samples as
-// being in that day's digest and queues the mails, so none is missed or put in two digests.
+// being in that day's digest and queues the mails, so none is missed or put in two digests. A
+// digest is offered again each morning until the relay has taken a chemist's copy.
 import json { Json }
 import smtp
 import time { Date }
@@ -31,6 +32,8 @@ fn queue_digest(_: Text, edit tx: Tx, plant_id: Str) {
   // The database's clock said that this was due, so it also says what day it is.
   now = row.required(tx.one<Moment>("select now()"))
   plant = find_plant(edit tx, plant_id)
+  due_at =
+    row.required(tx.one<Moment>("select digest_due_at from {access.plant_for_digest(plant_id)}"))
   next = plants.next_digest_time(plant.zone(), now)
   tx.must_change("update {access.plant_for_digest(plant_id)} set digest_due_at = {next}")
 
@@ -45,24 +48,21 @@ fn queue_digest(_: Text, edit tx: Tx, plant_id: Str) {
     tx.execute("insert into {digests} (plant, date) values ({plant_id}, {yesterday})")
   }
 
-  // These are that one, and any whose chemists were all removed before it could be sent.
+  // These are that one, and any whose copies were all refused or are for removed chemists. One that
+  // was refused after this morning fell due, as it can be after an outage, waits for the next.
   waiting = tx.execute_all<Date>("""
     update {digests} set recipients = {chemists}::int8[]
-    where cardinality(recipients) = 0 returning date
+    where not is_sent and not recipients && {chemists}::int8[]
+      and (refused_at is null or refused_at < {due_at})
+    returning date
     """)
 
-  for date in waiting {
+  // The newest goes first, so that a backlog doesn't hold it up.
+  for date in reverse waiting.sorted() {
     for account in chemists {
       Deliveries {}.add(edit tx, plant_id, Delivery { account, date })
     }
   }
-}
-
-fn drop_copy(edit tx: Tx, plant_id: Str, delivery: Delivery) {
-  tx.execute("""
-    update {access.digests_of(plant_id)}
-    set recipients = array_remove(recipients, {delivery.account}) where date = {delivery.date}
-    """)
 }
 
 fn find_plant(edit tx: Tx, plant_id: Str) -> Plant {
@@ -88,20 +88,48 @@ fn read_digest(edit tx: Tx, plant_id: Str, date: Date) -> Digest {
   Digest { plant, date, listed, total: count_in_digest(edit tx, plant_id, date) }
 }
 
-// A mail is tried until the relay takes it or refuses it outright, however long that takes.
+// How a copy leaves the queue.
+type Outcome = taken | refused | chemist_removed
+
+// A copy is tried until it has an outcome, however long that takes.
 pub fn send_queued(relay: mail.Relay, sender: smtp.Address) {
-  Deliveries {}.run_calls(
+  Deliveries {}.run(
     :one_peer,
     (plant_id: Text, job: jobs.Job<Delivery>) => send(relay, sender, plant_id, job),
+    save_outcome,
     jobs.Options { give_up: :not_ever },
   )
 }
 
-fn send(relay: mail.Relay, sender: smtp.Address, plant_id: Str, job: jobs.Job<Delivery>) {
+// This runs in the transaction that ends the copy's job.
+fn save_outcome(plant_id: Text, edit tx: Tx, delivery: Delivery, outcome: Outcome) {
+  digest = access.digests_of(plant_id).where("date = {delivery.date} and not is_sent")
+  match outcome {
+    :taken => tx.execute("update {digest} set is_sent = true")
+    :refused => tx.execute("""
+      update {digest}
+      set recipients = array_remove(recipients, {delivery.account}), refused_at = now()
+      """)
+    :chemist_removed => {}  // Each morning looks for those itself.
+  }
+}
+
+fn send(
+  relay: mail.Relay,
+  sender: smtp.Address,
+  plant_id: Str,
+  job: jobs.Job<Delivery>,
+) -> Outcome {
+  // A copy counts as taken just when the relay took it, and as refused just when it refused it.
+  claim if succeeds {
+    (result is :taken) == (any mail.send(_, _, _) returned sent { sent is :accepted(_) })
+      and (result is :refused) == (any mail.send(_, _, _) returned sent { sent is :rejected(_) })
+  }
+
   // The address and the samples are asked of one plant, and nobody else gets the mail.
   claim before access.chemists_for_digest(plant) { plant == plant_id }
   claim before access.samples_at(plant) { plant == plant_id }
-  claim before mail.try_send_smtp(_, _, sent) {
+  claim before mail.send(_, sent, _) {
     sent.to.size == 1
       and sent.cc.is_empty()
       and sent.bcc.is_empty()
@@ -115,17 +143,29 @@ fn send(relay: mail.Relay, sender: smtp.Address, plant_id: Str, job: jobs.Job<De
   email = db.one<Text>("""
     select email from {chemists} where id = {job.value.account} and email is not null
     """)
-    else return db.transaction(tx => drop_copy(edit tx, plant_id, job.value))
+    else return :chemist_removed
   address = smtp.Address.parse(email) else panic("an address was checked when it was stored")
 
   digest = db.snapshot(tx => read_digest(edit tx, plant_id, job.value.date))
+  domain = sender.as_str().cut_last('@').1 else panic("an address has an @")
   message = smtp.Mail {
     sender: smtp.Mailbox { name: "Phosphate Control Records", address: sender },
     to: [smtp.Mailbox { name: "", address }],
     subject: digest.subject(),
     text: digest.body(),
+
+    // Every try sends the same mail, so this lets a mailbox hide a second copy.
+    message_id: "{job.idempotency_key}@{domain}",
   }
 
-  // Every try sends the same mail, so the key lets a mailbox hide a second copy.
-  jobs.require_sent(mail.try_send_smtp(relay, job.idempotency_key, message))
+  // `mail.try_send_smtp` would have some refusals, such as a 554, tried every five minutes.
+  answer = mail.send(relay, message, mail.Options { command_timeout: 20s })
+  if answer is :rejected(receipt) {
+    whose: LogLine = "account {job.value.account} at {plant_id}, dated {job.value.date}"
+    Log.line("the mail was refused ({receipt.code} at {receipt.stage}) for {whose}")
+    return :refused
+  }
+
+  jobs.require_sent(mail.verdict(answer))
+  :taken
 }

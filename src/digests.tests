@@ -1,11 +1,13 @@
+import sql
 import tasks
 import server/scenarios {
   Behavior, Checkpoint, TestClient, becomes_true, checkpoint, kill, last_as_reply, move_clock,
   set_peer, set_peer_behavior, start, wait,
 }
 import server/test_db
+import ./database
 import ./scenes {
-  Entry, add_chemist, add_corporate, admin, enter, post_sample, set_up_plant,
+  Entry, add_chemist, add_corporate, admin, enter, post_sample, set_up_plant, with_database,
   with_samples_from_other_brackets, with_server,
 }
 
@@ -220,6 +222,8 @@ test "samples that are entered as the digest is made are each in one digest, wha
     expect becomes_true(15m, is_caught_up)
     different_mails = Set.of(mailed(since, "ann")).keys()
     expect different_mails.flat_map(ids => ids).sorted() == (racing + [early]).sorted()
+    message_ids = since.outgoing_calls("MAIL").map(call => call.header("message-id"))
+    expect Set.of(message_ids).size == different_mails.size
   })
 }
 
@@ -342,6 +346,46 @@ test "a copy that's refused as the morning begins isn't tried again until the ne
     answer_for("ann", 250)
     skip_to("2027-03-04T06:00:00Z")
     expect mailed(since, "ann") == [[id]]
+  })
+}
+
+// The mail of the 24th was sent to Ann, and the 25th's was sent to Al and is queued for Ann. The
+// 26th's is queued for both, the 27th's is older than the table of digests, and the 28th's waits.
+test "of the mails that an earlier build left, just those that nobody got are offered again" {
+  inserts: [sql.Sql; 3] = [
+    "insert into plant values ('north', 'Plant north', 'UTC', '2027-03-02T06:00:00Z')",
+    """
+      insert into account (name, role, plant, email)
+      select name, 'chemist', 'north', name || '@example.com' from unnest(array['ann', 'al']) name
+      """,
+    """
+      insert into digest values
+        ('north', '2027-02-24', array[2]), ('north', '2027-02-25', array[2, 3]),
+        ('north', '2027-02-26', array[2, 3]), ('north', '2027-02-28', default)
+      """,
+  ]
+
+  before_outcomes = database.Migrations.steps[..21]
+  with_database(before_outcomes, inserts, autostart: false, () => {
+    with db.Pool = db.new_pool(), db.Db = test_db.of_scene() {
+      db.transaction(
+        tx => for (account, day) in [(2, 25), (2, 26), (3, 26), (2, 27)] {
+          date = Date { year: 2027, month: 2, day }
+          Deliveries {}.add(edit tx, "north", Delivery { account, date })
+        }
+      )
+    }
+
+    since = checkpoint()
+    set_peer("smtp", :status(550))
+    start([])
+    expect becomes_true(1m, () => refusals(since) == 4)
+    for account in [2, 3] { remove_account(account) }
+    _ = add_chemist("bea", "north")
+    set_peer("smtp", :ok)
+    skip_to("2027-03-02T06:00:00Z")
+    expect dated_mails(since, "bea").map(each => each.0)
+      == ["2027-02-26", "2027-02-27", "2027-02-28"]
   })
 }
 

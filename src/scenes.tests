@@ -13,11 +13,11 @@ pub const admin_token: Str = "the admin's token for tests"
 pub fn with_server(scene: fn()) { with_database(database.Migrations.steps, [], scene) }
 
 // The database has had `steps` and then `inserts`. The server runs any later steps as it starts.
-fn with_database(steps: [db.Step], inserts: [Sql], scene: fn()) {
+pub fn with_database(steps: [db.Step], inserts: [Sql], autostart: Bool = true, scene: fn()) {
   token = "ADMIN_TOKEN={admin_token}"
   relay = "SMTP={mail_relay_address("smtp")}"
   settings: [Str; 3] = [token, relay, "MAIL_FROM=records@example.com"]
-  test_db.run(main.main, steps, settings: settings, inserts: inserts, scene)
+  test_db.run(main.main, steps, autostart, settings: settings, inserts: inserts, scene)
 }
 
 // An earlier build judged two of north's samples by other brackets. Sample 1 was in band and sample
