@@ -1,5 +1,5 @@
 import tasks
-import server/scenarios { TestClient, checkpoint, set_peer, wait }
+import server/scenarios { Reply, TestClient, checkpoint, set_peer, wait }
 import ./scenes {
   Entry, add_chemist, add_corporate, enter, ids_on_all_pages, post_search, set_up_plant,
   with_server,
@@ -100,6 +100,47 @@ test "a bad filter, sort order or page is refused" {
     for query in ["sort=colour", "sort=id;drop", "limit=0", "limit=201", "after=nonsense"] {
       expect cy.get("/samples?{query}").status() == 400
     }
+  })
+}
+
+// Ann has entered one sample whose ratio is high, and two that aren't flagged.
+fn with_one_high_sample(scene: fn(TestClient)) {
+  with_server(() => {
+    set_up_plant("north")
+    ann = add_chemist("ann", "north")
+    for sodium_ug_l in [3_600, 3_100, 3_100] { _ = enter(ann, Entry { sodium_ug_l }) }
+    scene(ann)
+  })
+}
+
+fn expect_refused(reply: Reply, field: Str) {
+  expect reply.status() == 400 and reply.text_at("field") == field
+  expect reply.text_at("error").starts_with("{field}: ")
+}
+
+test "a search with an unknown parameter is refused, though a count takes a list's" {
+  with_one_high_sample(ann => {
+    expect_refused(ann.get("/samples/count?out_of_band=true"), "out_of_band")
+    expect_refused(ann.get("/samples?plant=north"), "plant")
+    expect_refused(ann.get("/samples/count?filtre=out_of_band"), "filtre")
+    expect ann.get("/samples/count?filter=out_of_band&sort=boiler&limit=5").int_at("count") == 1
+    expect ann.get("/samples/count?sort=colour&limit=0&after=nonsense").int_at("count") == 3
+  })
+}
+
+test "a saved search can be paged, but can't be given another filter" {
+  with_one_high_sample(ann => {
+    path = "/searches/{post_search(ann, "All", "ph > 0").int_at("id")}"
+    expect ann.get("{path}/count").int_at("count") == 3
+    for end in ["count", "samples"] {
+      expect_refused(ann.get("{path}/{end}?filter=out_of_band"), "filter")
+    }
+
+    first = ann.get("{path}/samples?limit=2")
+    expect first.int_at("items.size") == 2
+    rest = "limit=2&after={first.text_at("next")}"
+    expect ann.get("{path}/samples?{rest}").int_at("items.size") == 1
+    expect ann.get("{path}/count?{rest}").int_at("count") == 3
   })
 }
 
