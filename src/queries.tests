@@ -1,5 +1,6 @@
 import tasks
-import server/scenarios { Reply, TestClient, checkpoint, set_peer, wait }
+import server/scenarios { Reply, TestClient, checkpoint, served_routes, set_peer, wait }
+import ./label { Label }
 import ./scenes {
   Entry, add_chemist, add_corporate, enter, ids_on_all_pages, post_search, set_up_plant,
   with_server,
@@ -141,6 +142,46 @@ test "a saved search can be paged, but can't be given another filter" {
     rest = "limit=2&after={first.text_at("next")}"
     expect ann.get("{path}/samples?{rest}").int_at("items.size") == 1
     expect ann.get("{path}/count?{rest}").int_at("count") == 3
+  })
+}
+
+// Near misses, what only some searches take, and names that are odd to decode.
+const tempting_names: [Str; 14] = [
+  "filter", "sort", "limit", "after", "Filter", "filter[]", "filter ", "sort.by", "offset", "id",
+  "ratio_level", "limit=1&after", "é", "",
+]
+
+// This finds each route that lists or counts samples by itself, including any that's added later.
+test "each search takes just its own parameters, wherever they are in the query" (drawn: Label) {
+  with_one_high_sample(ann => {
+    id = post_search(ann, "All", "").int_at("id")
+    routes = served_routes().filter(((method, route)) => {
+      method == "GET" and (route.ends_with("/samples") or route.ends_with("/count"))
+    })
+
+    expect routes.size >= search_routes.size
+    for (_, route) in routes {
+      path = route.replace(":id", "{id}")
+      for name in tempting_names.map(each => copy each) + [drawn] {
+        is_taken = name is "limit" | "after" or (name is "filter" | "sort" and route == path)
+        (pair, other) = if name == "limit" {
+          ("limit=9", "after=")
+        } else {
+          ("{name.percent_encode()}=", "limit=9")
+        }
+
+        for query in [copy pair, "{other}&{pair}", "&{pair}&{other}"] {
+          reply = ann.get("{path}?{query}")
+          if is_taken {
+            expect reply.status() == 200
+          } else {
+            expect reply.status() == 400 and reply.contains(name)
+          }
+        }
+      }
+
+      expect_refused(ann.get("{path}?out_of_band"), "out_of_band")
+    }
   })
 }
 
