@@ -37,6 +37,7 @@
    chemists. Nobody outside the plant is mailed it.
 6. A sample that was accepted is kept as I entered it, and a retry with the same idempotency key
    doesn't store it twice.
+7. A search with an unknown parameter is refused, and never answered as if I'd asked something else.
 
 ## Other rules
 

@@ -52,13 +52,13 @@ Add a plant and its chemist, enter a sample, and look for upsets:
 | `GET /accounts`, `DELETE /accounts/:id` | admin | |
 | `POST /accounts/:id/token` | admin | A new token, which ends the last one |
 | `POST /samples` | chemist | Adds a sample to their plant. Send an `idempotency-key` header to make a retry safe |
-| `GET /samples`, `GET /samples/count` | any account | These take a `filter` and a `sort` |
+| `GET /samples`, `GET /samples/count` | any account | These take `filter`, `sort`, `limit` and `after` |
 | `GET /samples/:id`, `GET /plants`, `GET /bands` | any account | |
 | `POST /searches`, `GET /searches`, `DELETE /searches/:id` | any account | Their own saved searches, each with a `name`, a `filter` and an optional `sort` |
-| `GET /searches/:id/samples`, `GET /searches/:id/count` | its owner | Runs a saved search |
+| `GET /searches/:id/samples`, `GET /searches/:id/count` | its owner | Runs a saved search. These take `limit` and `after` |
 | `GET /healthz` | anyone | |
 
-A chemist sees their own plant. Corporate staff and the admin see every plant. A list has `items` and, unless it's the last page, a `next` to send back as `after`. `limit` makes a page shorter. Searches take turns, and one that has waited 20 seconds gets 429.
+A chemist sees their own plant. Corporate staff and the admin see every plant. A list has `items` and, unless it's the last page, a `next` to send back as `after`. `limit` makes a page shorter. A search with any other parameter gets a 400 that names it. A count ignores `sort`, `limit` and `after` where it takes them, so it can be given a list's query. Searches take turns, and one that has waited 20 seconds gets 429.
 
 A filter has `=`, `!=`, `<`, `<=`, `>`, `>=`, `in (…)`, `contains`, `and`, `or`, `not` and parentheses, as in `plant = "north" and (ph < 9 or ratio_level = "high")`. A sort order is a list of fields, with a minus for descending, and is `-taken_at` by default. Both can use these fields:
 
@@ -119,5 +119,6 @@ On every call, the server checks that each sample that it shows to a chemist, or
 - That valid samples are accepted and read back as they were entered, and that one keeps its band and flag once the brackets differ.
 - That the database's copy of the brackets is the same as the code's, and that each of its rules refuses a bad write.
 - That slow searches don't hold up new samples, and that one account's don't hold up another's. It's proved only that each page or count waits for a turn.
+- That a search with an unknown parameter is refused.
 - Sign-in, filters, sorting, paging, the totals that counts give, saved searches and retries.
 - The daily mail: which samples it has, whom it reaches and when, including through crashes, outages, refusals and a change of chemists. One test compares it with a model, on generated runs of days. It's tested against a fake relay, and not a real one.

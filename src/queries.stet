@@ -1,7 +1,9 @@
 // Filters, sorts, pages and counts the samples that a caller may see.
+import error
 import filters
 import json { Json }
 import sql { Row }
+import url
 import server/db { Page, Tx }
 import server/db_query { Query, column }
 import server/http { SignedIn }
@@ -103,14 +105,35 @@ pub fn count(viewer: Viewer, edit tx: Tx, query: Query) -> Count {
   Count { count: subtotals.sum(each => each.count) }
 }
 
+// The library ignores a parameter that no input reads, so a misspelled search would be answered as
+// if it had asked something else.
+pub fn refuse_other_parameters(request: http.Request, known: [Str]) {
+  query = request.target().cut('?').1 else return
+  for parameter in url.parse_query(query) {
+    if not known.has(parameter.name) {
+      fail error.with_field(error.bad_request("this search has no such parameter"), parameter.name)
+    }
+  }
+}
+
+// A count takes them all too, so that it can be given a list's query.
+const parameters: [Str; 4] = ["filter", "sort", "limit", "after"]
+
 data Wanted is http.Query { filter: Text = "", sort: Text = "" }
 
-fn list_samples(caller: SignedIn<Text>, wanted: Wanted, paging: Paging) -> Page<SampleView> {
+fn list_samples(
+  caller: SignedIn<Text>,
+  request: http.Request,
+  wanted: Wanted,
+  paging: Paging,
+) -> Page<SampleView> {
+  refuse_other_parameters(request, parameters)
   turns.in_turn(caller, (viewer, tx) => {
     page(viewer, edit tx, build(viewer, wanted.filter, wanted.sort), paging)
   })
 }
 
-fn count_samples(caller: SignedIn<Text>, wanted: Wanted) -> Count {
+fn count_samples(caller: SignedIn<Text>, request: http.Request, wanted: Wanted) -> Count {
+  refuse_other_parameters(request, parameters)
   turns.in_turn(caller, (viewer, tx) => count(viewer, edit tx, build(viewer, wanted.filter)))
 }

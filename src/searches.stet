@@ -60,14 +60,24 @@ fn find_search(viewer: Viewer, edit tx: Tx, id: Id<Searches>) -> Search {
   error.found(tx.find<Search>(access.own_searches(viewer), id))
 }
 
-fn list_matches(caller: SignedIn<Text>, id: Id<Searches>, paging: Paging) -> Page<SampleView> {
+// A count takes both too, so that it can be given a list's query.
+const parameters: [Str; 2] = ["limit", "after"]
+
+fn list_matches(
+  caller: SignedIn<Text>,
+  request: http.Request,
+  id: Id<Searches>,
+  paging: Paging,
+) -> Page<SampleView> {
+  queries.refuse_other_parameters(request, parameters)
   turns.in_turn(caller, (viewer, tx) => {
     search = find_search(viewer, edit tx, id)
     queries.page(viewer, edit tx, queries.build(viewer, search.filter, search.sort), paging)
   })
 }
 
-fn count_matches(caller: SignedIn<Text>, id: Id<Searches>) -> Count {
+fn count_matches(caller: SignedIn<Text>, request: http.Request, id: Id<Searches>) -> Count {
+  queries.refuse_other_parameters(request, parameters)
   turns.in_turn(caller, (viewer, tx) => {
     search = find_search(viewer, edit tx, id)
     queries.count(viewer, edit tx, queries.build(viewer, search.filter))
