@@ -1,5 +1,6 @@
 import tasks
 import server/scenarios { Reply, TestClient, checkpoint, served_routes, set_peer, wait }
+import server/test_db
 import ./label { Label }
 import ./scenes {
   Entry, add_chemist, add_corporate, enter, ids_on_all_pages, post_search, set_up_plant,
@@ -182,6 +183,69 @@ test "each search takes just its own parameters, wherever they are in the query"
 
       expect_refused(ann.get("{path}?out_of_band"), "out_of_band")
     }
+  })
+}
+
+fn expect_level_refused(reply: Reply, field: Str) {
+  expect_refused(reply, field)
+  values = if field == "ph_level" {
+    `"low", "within" or "high"`
+  } else {
+    `"low", "within", "high" or "undefined"`
+  }
+
+  expect reply.text_at("error").ends_with(values)
+}
+
+test "a filter with a level that doesn't exist, or that puts levels in order, isn't run or saved" {
+  with_one_high_sample(ann => {
+    for (field, filter) in [
+      ("ratio_level", `ratio_level = "HIGH"`),
+      ("ph_level", `ph_level in ("low", "hi")`),
+      ("ph_level", `ph_level = "undefined"`),
+      ("ratio_level", `ratio_level > "low"`),
+      ("ratio_level", `ratio_level contains "hi"`),
+      ("ratio_level", `out_of_band or not (ratio_level != "Within")`),
+    ] {
+      for path in ["/samples", "/samples/count"] {
+        expect_level_refused(ann.get("{path}?filter={filter.percent_encode()}"), field)
+      }
+
+      expect_level_refused(post_search(ann, "Bad", filter), field)
+    }
+
+    expect ann.get("/searches").int_at("items.size") == 0
+  })
+}
+
+test "real levels are matched and sorted by, and an unknown plant or boiler matches nothing" {
+  with_one_high_sample(ann => {
+    for (filter, total) in [
+      (`ratio_level = "high"`, 1),
+      (`ratio_level != "high"`, 2),
+      (`ratio_level in ("low", "undefined")`, 0),
+      (`boiler = "HIGH"`, 0),
+      (`plant = "nowhere"`, 0),
+    ] {
+      expect ann.get("/samples/count?filter={filter.percent_encode()}").int_at("count") == total
+    }
+
+    expect ann.get("/samples?sort=ratio_level").text_at("items.0.ratio_level") == "high"
+  })
+}
+
+test "a search that was saved with a bad level is refused when it's run, and can be deleted" {
+  with_one_high_sample(ann => {
+    with db.Pool = db.new_pool(), db.Db = test_db.of_scene() {
+      db.transaction(tx => tx.execute("""
+        insert into search (account_id, name, filter, sort)
+        values (2, 'Old', 'ratio_level = "HIGH"', '')
+        """))
+    }
+
+    path = "/searches/{ann.get("/searches").int_at("items.0.id")}"
+    for end in ["count", "samples"] { expect_level_refused(ann.get("{path}/{end}"), "ratio_level") }
+    expect ann.delete(path).status() == 204
   })
 }
 
