@@ -3,8 +3,8 @@ import server/scenarios { Reply, TestClient, checkpoint, served_routes, set_peer
 import server/test_db
 import ./label { Label }
 import ./scenes {
-  Entry, add_chemist, add_corporate, enter, ids_on_all_pages, post_search, set_up_plant,
-  with_server,
+  Entry, add_chemist, add_corporate, enter, ids_on_all_pages, post_sample, post_search,
+  set_up_plant, with_server,
 }
 
 with scenarios
@@ -246,6 +246,87 @@ test "a search that was saved with a bad level is refused when it's run, and can
     path = "/searches/{ann.get("/searches").int_at("items.0.id")}"
     for end in ["count", "samples"] { expect_level_refused(ann.get("{path}/{end}"), "ratio_level") }
     expect ann.delete(path).status() == 204
+  })
+}
+
+// What a comparison may be put inside, at X. None of these changes which samples it matches.
+table Setting   | text: Str {
+  twice_negated | "not (not (X))"
+  after_and     | "ph > 0 and (X)"
+  before_or     | "(X) or ph < 0"
+  never_reached | "(X) and (true or (X))"
+}
+
+type Settings = List<Setting> where it.size <= 4
+
+const operands: [Str; 12] = [
+  `"low"`,
+  `"within"`,
+  `"high"`,
+  `"undefined"`,
+  `"Low"`,
+  `"high "`,
+  `""`,
+  "high",
+  "1",
+  "true",
+  "boiler",
+  "ph_level",
+]
+
+// Each comparison of the field, with the levels that it matches, or none if it's not allowed.
+fn comparisons_of(field: Str, levels: [Str]) -> List<(Text, List<Text>?)> {
+  var found: List<(Text, List<Text>?)> = [
+    (copy field, none),
+    ("{field} = null", none),
+    ("{field} != null", none),
+    ("{field}.any()", none),
+  ]
+  for operand in operands {
+    level = levels.first_where(each => operand == "\"{each}\"")
+    same: List<Text>? = level.map(it => [copy it])
+    others: List<Text>? = level.map(it => levels.filter(each => each != it).map(each => copy each))
+    found.append([("{field} = {operand}", same), ("{field} != {operand}", others)])
+    if operand != "ph_level" { found.push(("{operand} = {field}", same)) }
+    if operand.starts_with(`"`) {
+      found.push(("{field} in ({operand})", same))
+      found.push(("{field} not in ({operand})", others))
+      found.push(("{field} in (\"low\", {operand})", same.map(it => it + ["low"])))
+    }
+
+    for sign in ["<", "<=", ">", ">=", "contains", "starts_with", "like", "not like"] {
+      found.push(("{field} {sign} {operand}", none))
+    }
+  }
+
+  found
+}
+
+test "wherever a level is compared, the answer is right or it's refused" (settings: Settings) {
+  set_time_limit(120s)
+  with_server(() => {
+    set_up_plant("north")
+    ann = add_chemist("ann", "north")
+    entered = [
+      Entry { sodium_ug_l: 1_000, ph: 10.5 },
+      Entry {},
+      Entry { sodium_ug_l: 3_600 },
+      Entry { phosphate_ug_l: 0, ph: 8.5 },
+    ].map(entry => post_sample(ann, entry))
+
+    levels: [Str; 4] = ["low", "within", "high", "undefined"]
+    for (field, count) in [("ratio_level", 4), ("ph_level", 3)] {
+      for (comparison, matched) in comparisons_of(field, levels[..count]) {
+        var filter = copy comparison
+        for setting in settings { filter = setting.text.replace("X", filter) }
+        reply = ann.get("/samples/count?filter={filter.percent_encode()}")
+        if matched is some(wanted) {
+          expect reply.int_at("count") == entered.count(sample => wanted.has(sample.text_at(field)))
+        } else {
+          expect_level_refused(reply, field)
+        }
+      }
+    }
   })
 }
 
