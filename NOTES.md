@@ -15,9 +15,6 @@
    engineer gets one of those two, so there's no read-only account for a single plant.
 8. **Should samples that an earlier build numbered get new ids?** Their gaps still show how many
    samples other plants entered then. Here they keep them, since mails have quoted them.
-9. **Should a misspelled search be refused?** Here an unknown query parameter is ignored, so
-   `/samples/count?out_of_band=true` counts every sample. And `ratio_level = "HIGH"`, as the mail
-   spells it, matches none, since the levels are in lower case.
 10. **Should a plant list its boilers?** Here any name is taken, so a typo makes a new boiler, and
     its sample is left out of a search for the real one. So does an accent that's typed as a separate
     character, though the two names look alike.
@@ -37,7 +34,8 @@
    chemists. Nobody outside the plant is mailed it.
 6. A sample that was accepted is kept as I entered it, and a retry with the same idempotency key
    doesn't store it twice.
-7. A search with an unknown parameter is refused, and never answered as if I'd asked something else.
+7. A search with an unknown parameter or level is refused, and never answered as if I'd asked
+   something else.
 
 ## Other rules
 
@@ -57,6 +55,8 @@
 - A sample's id is the millisecond that it was entered and three random digits, so ids rise with time
   and say nothing of other plants' samples. One that an earlier build numbered keeps its number.
 - In a filter, a plain date that's compared with `taken_at` means midnight UTC. `date` is the plant's.
+- A search that compares a level wrongly can't be saved. One that an earlier build saved gets 400
+  when it's run, and can still be listed and deleted. An unknown plant or boiler just matches nothing.
 - Samples that a sort order leaves tied go by id, in the direction of its last field.
 - A page has up to 200 samples, or 100 of anything else.
 - Each copy of the server runs eight pages or counts of samples at once, and four for one account.

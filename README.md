@@ -67,6 +67,8 @@ A filter has `=`, `!=`, `<`, `<=`, `>`, `>=`, `in (…)`, `contains`, `and`, `or
 - `ratio_min`, `ratio_max`, `ph_min` and `ph_max`, which are the sample's band
 - `out_of_band`, and `ratio_level` and `ph_level`, which are `low`, `within` or `high`. With no phosphate, `ratio_level` is `undefined` and `ratio` is null
 
+A level can only be compared by `=`, `!=` or `in`, with its own values in lower case. Any other comparison gets a 400 that lists them.
+
 A sample's `ratio` is rounded for display, so it can't be filtered or sorted by. One that's shown as 2.800 can be `high` for a limit of 2.80.
 
 The mail goes out at 06:00 by the plant's clocks, if there's anything to report. If the relay takes no chemist's copy, it goes out again each morning, to the plant's chemists at the time.
@@ -119,6 +121,6 @@ On every call, the server checks that each sample that it shows to a chemist, or
 - That valid samples are accepted and read back as they were entered, and that one keeps its band and flag once the brackets differ.
 - That the database's copy of the brackets is the same as the code's, and that each of its rules refuses a bad write.
 - That slow searches don't hold up new samples, and that one account's don't hold up another's. It's proved only that each page or count waits for a turn.
-- That a search with an unknown parameter is refused.
+- That a search with an unknown parameter or level is refused.
 - Sign-in, filters, sorting, paging, the totals that counts give, saved searches and retries.
 - The daily mail: which samples it has, whom it reaches and when, including through crashes, outages, refusals and a change of chemists. One test compares it with a model, on generated runs of days. It's tested against a fake relay, and not a real one.

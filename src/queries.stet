@@ -11,6 +11,7 @@ import server/owned
 import server/row
 import server/verbs { Verbs }
 import ./access { Samples, Viewer }
+import ./level_filters
 import ./samples { Sample, SampleView }
 import ./turns
 
@@ -59,9 +60,11 @@ const newest_first: Str = "-taken_at"
 
 // Fails with a 400 that says what's wrong with the filter or the sort order. Either may be blank.
 pub fn build(viewer: Viewer, filter: Str, sort: Str = "") -> Query {
+  parsed = if filter.is_blank() { filters.everything() } else { filters.parse(filter) }
+  level_filters.check(parsed)
   db_query.build(
     "samples",
-    if filter.is_blank() { filters.everything() } else { filters.parse(filter) },
+    parsed,
     filters.parse_sort(if sort.is_blank() { newest_first } else { sort }),
     _ => sample_table(viewer),
   )

@@ -95,6 +95,15 @@ def check_largest_requests(token, total):
     for filter in [id_is_any_of(600), "(" * 5_000 + "true" + ")" * 5_000, 'boiler = "\0"']:
         call(token, "/samples", status=400, filter=filter)
 
+    many_levels = "ph_level in (" + '"low","high",' * 1_000 + '"within"'
+    assert call(token, "/samples/count", filter=many_levels + ")")["count"] == total
+    for filter in [many_levels + ',"hi")', "not " * 40 + 'ph_level = "hi"']:
+        assert call(token, "/samples", status=400, filter=filter)["field"] == "ph_level"
+    for filter in ["not " * 7_000 + 'ph_level = "low"', "a." * 15_000 + 'ph_level = "low"']:
+        call(token, "/samples", status=400, filter=filter)
+    call(token, "/samples", status=400, **{f"p{n}": "" for n in range(4_000)})
+    call(token, "/samples", status=400, **{"p" * 30_000: ""})
+
     longest = {"name": "é" * 100, "filter": id_is_any_of(300).ljust(4_000)}
     saved = call(token, "/searches", longest, 201)
     assert call(token, f"/searches/{saved['id']}/count")["count"] == 0
