@@ -2,24 +2,7 @@
 
 ## Open questions for the owner
 
-1. **What are the real bands?** SPEC.md gives no pressure brackets and no limits. The ones here are
-   stand-ins of a plausible size, and aren't from a standard. A chemist has to confirm or replace
-   them before a plant relies on a flag.
-2. **Is a value exactly on a band's limit inside it?** Here it is.
-3. **What about a sample with no phosphate?** It has no ratio. It may be a failed dosing pump, so
-   here it's stored and flagged.
-4. **Should a flagged sample that's entered after its day's mail be mailed?** Read strictly, SPEC.md
-   would never mail it. Here it goes in the next mail, under its own heading.
-5. **May a sample be corrected?** SPEC.md doesn't say, so here none can be changed or deleted.
-6. **Which account does an engineer get?** SPEC.md names only chemists and corporate staff. Here an
-   engineer gets one of those two, so there's no read-only account for a single plant.
-8. **Should samples that an earlier build numbered get new ids?** Their gaps still show how many
-   samples other plants entered then. Here they keep them, since mails have quoted them.
-10. **Should a plant list its boilers?** Here any name is taken, so a typo makes a new boiler, and
-    its sample is left out of a search for the real one. So does an accent that's typed as a separate
-    character, though the two names look alike.
-11. **Does it matter that a chemist can guess how busy other plants are?** A search can take longer
-    when they have more samples, and the ids of accounts and saved searches count everyone's.
+None.
 
 ## Rules that must always hold
 
@@ -39,24 +22,39 @@
 
 ## Other rules
 
+- The bands are stand-ins of a plausible size, and aren't from a standard. A chemist has to confirm
+  or replace them before a plant relies on a flag.
+- A value that's exactly on a band's limit is inside it.
+- A sample with no phosphate has no ratio. It may be a failed dosing pump, so it's stored and
+  flagged.
+- A sample can't be corrected or deleted.
 - A sample keeps the band that it was judged by. Changing the brackets only affects later samples.
 - Concentrations are 0 to 1,000,000,000 µg/L, and pressure is a whole number of kPa up to 100,000.
 - pH is 0 to 14. One with more than two decimal places is refused, and never rounded.
 - `taken_at` needs an offset from UTC, and can't be before 1900 or over five minutes ahead. It's
   kept to the microsecond.
-- For a day, an idempotency key can't be used for a different sample. After that it can, but the same
-  chemist's key with the same values is always a retry, however its JSON is written.
-- A boiler is just a name on a sample, and "b1" isn't "B1". Like any name, it's one line of up to 100
-  characters, with no space at either end. It has no invisible character, apart from the joiners and
-  selectors that some scripts and emoji need.
-- A plant's id is up to 40 lower-case letters, digits or hyphens. A plant can't be changed or removed.
+- For a day, an idempotency key can't be used for a different sample. After that it can, but the
+  same chemist's key with the same values is always a retry, however its JSON is written.
+- A plant doesn't list its boilers. A boiler is just a name on a sample, so a typo makes a new one.
+  Like any name, it's one line of up to 100 characters, with no space at either end. It has no
+  invisible character, apart from the joiners and selectors that some scripts and emoji need.
+- A plant's id is up to 40 lower-case letters, digits or hyphens. A plant can't be changed or
+  removed.
 - Nor can an account be changed, so remove it and add another. Its samples stay.
+- An engineer gets a chemist's account or a corporate one. There's no read-only account for a single
+  plant.
 - Another plant's sample, or someone else's saved search, gets 404.
-- A sample's id is the millisecond that it was entered and three random digits, so ids rise with time
-  and say nothing of other plants' samples. One that an earlier build numbered keeps its number.
-- In a filter, a plain date that's compared with `taken_at` means midnight UTC. `date` is the plant's.
+- A sample's id is the millisecond that it was entered and three random digits, so ids rise with
+  time and say nothing of other plants' samples. One that an earlier build numbered keeps its
+  number, since mails have quoted it, so the gaps in those show how many samples other plants
+  entered then.
+- A chemist may guess how busy other plants are. A search can take longer when they have more
+  samples, and the ids of accounts and saved searches count everyone's.
+- In a filter, a plain date that's compared with `taken_at` means midnight UTC. `date` is the
+  plant's.
 - A search that compares a level wrongly can't be saved. One that an earlier build saved gets 400
-  when it's run, and can still be listed and deleted. An unknown plant or boiler just matches nothing.
+  when it's run, and can still be listed and deleted. An unknown plant or boiler just matches
+  nothing.
 - Samples that a sort order leaves tied go by id, in the direction of its last field.
 - A page has up to 200 samples, or 100 of anything else.
 - Each copy of the server runs eight pages or counts of samples at once, and four for one account.
@@ -68,10 +66,11 @@
   sent at once.
 - Each of a plant's chemists gets their own copy, unless they're removed before it's sent. While a
   plant has no chemist, its flagged samples wait for the next one.
+- A flagged sample that's entered after its day's mail goes in the next one, under its own heading.
 - A mail lists up to 1,000 samples, with the latest dates first, and says how many more there are.
 - A copy that the relay defers, or that can't be sent because the relay is down or won't let us sign
-  in, is retried every few minutes. Any other 5xx reply refuses the copy. That's logged, and the copy
-  isn't tried again that day.
+  in, is retried every few minutes. Any other 5xx reply refuses the copy. That's logged, and the
+  copy isn't tried again that day.
 - A mail is sent once the relay has taken any chemist's copy. It's then never offered again, even to
   a chemist whose copy was refused.
 - If every copy was refused, or its chemist removed, the mail goes to whoever the plant's chemists

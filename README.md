@@ -2,7 +2,7 @@
 
 An HTTP service on Postgres that stores boiler water tests for many plants. It flags each sample whose sodium-to-phosphate ratio or pH is outside the band for its drum pressure, answers filtered and sorted queries, and mails each plant's chemists the previous day's flagged samples.
 
-**The bands are stand-ins,** since SPEC.md gives none. Have a chemist confirm or replace `brackets` in src/chemistry.stet before real use. A change also needs a migration that replaces the rule `band_matches_pressure` in src/database.stet. NOTES.md has the other open questions.
+**The bands are stand-ins,** since SPEC.md gives none. Have a chemist confirm or replace `brackets` in src/chemistry.stet before real use. A change also needs a migration that replaces the rule `band_matches_pressure` in src/database.stet. NOTES.md has the other rules and limits.
 
 | Drum pressure, kPa gauge | Na:PO4 molar ratio | pH |
 |-|-|-|
@@ -66,6 +66,8 @@ A filter has `=`, `!=`, `<`, `<=`, `>`, `>=`, `in (…)`, `contains`, `and`, `or
 - `sodium_ug_l`, `phosphate_ug_l`, `ph` and `pressure_kpa`
 - `ratio_min`, `ratio_max`, `ph_min` and `ph_max`, which are the sample's band
 - `out_of_band`, and `ratio_level` and `ph_level`, which are `low`, `within` or `high`. With no phosphate, `ratio_level` is `undefined` and `ratio` is null
+
+A boiler's name matches only as it was typed, including its case and how its accents were typed. So `é` as one character doesn't match `e` followed by a separate accent, though they look alike.
 
 A level can only be compared by `=`, `!=` or `in`, with its own values in lower case. Any other comparison gets a 400 that lists them.
 
