@@ -9,7 +9,8 @@ None.
 1. My sample is flagged exactly when its ratio or its pH is outside its band.
 2. The ratio that's judged is the exact fraction. Rounding only changes what I'm shown.
 3. My sample's band is that of the bracket its drum pressure is in, and on a boundary it's the
-   higher bracket's. More pressure never gives a wider band.
+   higher bracket's. Under any accepted table, more pressure never gives a wider band, and a ratio
+   over 3 or a pH of 7 or less is flagged.
 4. As a chemist, I never see, count or add another plant's samples, and no other plant's chemist
    sees mine. Corporate staff see every plant.
 5. Each flagged sample of my plant is listed or counted in exactly one day's mail, even after an
@@ -19,16 +20,26 @@ None.
    doesn't store it twice.
 7. A search with an unknown parameter or level is refused, and never answered as if I'd asked
    something else.
+8. My sample's band comes from the table in force at my plant when it was taken, and never changes,
+   even if a table is being set or removed as I enter it.
+9. As a chemist, I can't change any bands, or see another plant's.
 
 ## Other rules
 
-- The bands are stand-ins of a plausible size, and aren't from a standard. A chemist has to confirm
-  or replace them before a plant relies on a flag.
+- The stand-in bands are of a plausible size, and aren't from a standard. A plant should have its
+  own table before it relies on a flag.
+- `effective_from` is written like `taken_at`, and can be any time from 1900 to the end of 9999.
+  Two starts are the same if they're the same instant, whatever their offsets.
+- A table's `reason` follows the rules for a name.
+- A table whose start is taken gets that 409, even if samples are in its way too.
+- A removed table leaves no record, and the one before it stays in force for longer.
+- A chemist who tries to set or remove a table gets 403, whichever plant they name.
+- A trial compares the brackets with each sample's stored flag, whichever table gave it that. Its
+  filter is applied to the stored values too, and it takes no parameters in its query.
 - A value that's exactly on a band's limit is inside it.
 - A sample with no phosphate has no ratio. It may be a failed dosing pump, so it's stored and
   flagged.
 - A sample can't be corrected or deleted.
-- A sample keeps the band that it was judged by. Changing the brackets only affects later samples.
 - Concentrations are 0 to 1,000,000,000 µg/L, and pressure is a whole number of kPa up to 100,000.
 - pH is 0 to 14. One with more than two decimal places is refused, and never rounded.
 - `taken_at` needs an offset from UTC, and can't be before 1900 or over five minutes ahead. It's
@@ -49,7 +60,7 @@ None.
   number, since mails have quoted it, so the gaps in those show how many samples other plants
   entered then.
 - A chemist may guess how busy other plants are. A search can take longer when they have more
-  samples, and the ids of accounts and saved searches count everyone's.
+  samples, and the ids of accounts, saved searches and tables of bands count everyone's.
 - In a filter, a plain date that's compared with `taken_at` means midnight UTC. `date` is the
   plant's.
 - A search that compares a level wrongly can't be saved. One that an earlier build saved gets 400
@@ -57,9 +68,9 @@ None.
   nothing.
 - Samples that a sort order leaves tied go by id, in the direction of its last field.
 - A page has up to 200 samples, or 100 of anything else.
-- Each copy of the server runs eight pages or counts of samples at once, and four for one account.
-  The rest wait their turn, and get 429 after 20 seconds. One that takes over 30 seconds in all
-  gets 504.
+- Each copy of the server runs eight pages, counts or trials of samples at once, and four for one
+  account. The rest wait their turn, and get 429 after 20 seconds. One that takes over 30 seconds in
+  all gets 504.
 - An account may save 200 searches, each with its own name and a filter of up to 4,000 bytes.
 - `/healthz` says that the server is up, even while the database isn't.
 - A plant's first mail is the morning after it's added. One that's overdue when the server starts is
