@@ -5,4 +5,4 @@ import ./chemistry { Bracket }
 
 pub fn add_routes(edit router: http.Router<Text>) { router.read("GET /bands", list_bands) }
 
-fn list_bands(_: SignedIn<Text>) -> List<Bracket> { copy chemistry.brackets[..] }
+fn list_bands(_: SignedIn<Text>) -> List<Bracket> { copy chemistry.stand_ins }

@@ -113,7 +113,7 @@ pub Migrations is db.Schema {
     ),
     db_rules.on_update("sample_is_in_one_digest", "sample", "old.digest_date is null"),
     db_rules.on_delete("sample_is_kept", "sample", "false"),
-    // These are `chemistry.brackets` again, and a test fails if the two differ. The rule is only
+    // These are `chemistry.stand_ins` again, and a test fails if the two differ. The rule is only
     // about new samples, so to change the brackets, drop it and add another under a new name.
     db_rules.on_insert(
       "band_matches_pressure",

@@ -3,7 +3,7 @@ import json
 import sql
 import server/scenarios
 import server/test_db
-import ./chemistry { Level, brackets }
+import ./chemistry { Level, stand_ins }
 import ./scenes { Entry, add_chemist, enter, set_up_plant, with_server }
 
 with scenarios
@@ -82,10 +82,10 @@ test "the database refuses a level that doesn't match the row" {
 test "at both ends of each bracket, the database takes that bracket's band and no other" {
   // This is too low for any band, so its levels and its flag suit them all.
   with_a_sample(Entry { sodium_ug_l: 0, ph: 0.0 }, () => {
-    for at, bracket in brackets {
-      highest = if brackets.get(at + 1) is some(next) { next.from_kpa - 1 } else { 100_000 }
+    for at, bracket in stand_ins {
+      highest = if stand_ins.get(at + 1) is some(next) { next.from_kpa - 1 } else { 100_000 }
       for pressure in [bracket.from_kpa, highest] {
-        for other in brackets {
+        for other in stand_ins {
           changes = json.encode(other.band).trim_suffix("}") + ",\"pressure_kpa\":{pressure}}"
           if other.band == bracket.band {
             expect refusal(insert_copy(changes)) is none

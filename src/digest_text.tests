@@ -19,7 +19,7 @@ fn sample_of(id: Int, at: Str, reading: Reading) -> Sample {
     date: north().date_at(taken_at),
     entered_by: 2,
     reading,
-    verdict: chemistry.judge(reading),
+    verdict: chemistry.judge(chemistry.stand_ins, reading),
   }
 }
 

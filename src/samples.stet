@@ -188,7 +188,7 @@ fn add_sample(
       date: plant.date_at(taken_at),
       entered_by: chemist.id,
       reading,
-      verdict: chemistry.judge(reading),
+      verdict: chemistry.judge(chemistry.stand_ins, reading),
     }
 
     if try_to_store(chemist, edit tx, sample, request_hash) { return Created(sample.view()) }
@@ -208,7 +208,7 @@ data NewRow is Row { sample: Sample, request_hash: RequestHash? }
 
 // Every sample is added here. Returns false, and stores nothing, if the id or the hash is taken.
 fn try_to_store(chemist: Chemist, edit tx: Tx, sample: Sample, request_hash: RequestHash?) -> Bool {
-  proved require sample.verdict == chemistry.judge(sample.reading)
+  proved require sample.verdict == chemistry.judge(chemistry.stand_ins, sample.reading)
   proved require sample.plant == chemist.plant and sample.entered_by == chemist.id
   claim before Tx.insert_all<Samples, sql.Everyone, NewRow>(_, _, items, _) {
     items.size == 1 and items[0].sample == sample
