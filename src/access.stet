@@ -119,6 +119,25 @@ pub Chemist is verbs.Caller<Text> {
   }
 }
 
+// One of the corporate staff, or the admin. Nobody else changes bands.
+pub check Corporate { pub readonly id: Int, pub readonly viewer: Viewer }
+
+pub Corporate is verbs.Caller<Text> {
+  checks = ["isn't a chemist"]
+
+  fn admit(take by: SignedIn<Text>, _given: (), edit tx: Tx) -> Corporate {
+    claim if succeeds {
+      any identify(_, caller) returned account {
+        caller.id == by.id and account.role is not :chemist and account.id == result.id
+      }
+    }
+
+    identity = identify(edit tx, by)
+    :every_plant = identity.reach() else fail error.forbidden("A chemist may not do this.")
+    Corporate { id: identity.id, viewer: Viewer { owner: by.owner(), reach: :every_plant } }
+  }
+}
+
 // ## Accounts
 
 pub type Accounts {}
@@ -166,6 +185,41 @@ pub fn visible_plants(viewer: Viewer) -> sql.Rows<Plants> {
 
 pub fn own_plant(chemist: Chemist) -> sql.Rows<Plants> {
   Plants.rows().where("id = {chemist.plant}").read_only()
+}
+
+// ## Tables of bands
+
+pub type BandTables {}
+
+BandTables is tables.Shared {
+  name = "band_table"
+  fixed = ["id", "plant", "effective_from", "reason", "brackets", "set_by", "set_at"]
+}
+
+pub BandTables is row_ids.Table {
+  Key = Int
+  fn column() -> row_ids.Column { BandTables.whole().ids_in("id") }
+}
+
+fn band_tables_at(plant: Str) -> sql.Writable<BandTables, sql.Everyone> {
+  BandTables.rows().restrict_to("plant = {plant}")
+}
+
+// Another plant gets 404, as if it didn't exist.
+pub fn visible_band_tables(viewer: Viewer, plant: Str) -> sql.Rows<BandTables> {
+  claim succeeds == viewer.may_see(plant)
+  claim if succeeds {
+    any band_tables_at(asked) returned rows {
+      asked == plant and identical(result, rows.read_only())
+    }
+  }
+
+  if not viewer.may_see(plant) { fail error.not_found() }
+  band_tables_at(plant).read_only()
+}
+
+pub fn band_tables_to_change(_: Corporate, plant: Str) -> sql.Writable<BandTables, sql.Everyone> {
+  band_tables_at(plant)
 }
 
 // ## Samples

@@ -4,7 +4,7 @@ import server/test_db
 import server/two_worlds
 import ./scenes {
   Entry, add_chemist, add_corporate, admin, enter, post_sample, post_search, set_up_plant,
-  with_server,
+  table_body, with_server,
 }
 
 with scenarios
@@ -12,18 +12,23 @@ with scenarios
 fn set_up_customer(name: Str) -> Customer {
   set_up_plant(name)
   (chemist, corporate) = (add_chemist(name, name), add_corporate("corporate-{name}"))
+  for start in ["2027-01-01T00:00:00Z", "2028-01-01T00:00:00Z"] {
+    table = table_body(start).replace("New limits", "{name}'s limits")
+    expect corporate.post("/plants/{name}/bands", table).status() == 201
+  }
+
   for ph in [10.5, 8.5] { _ = enter(chemist, Entry { boiler: "{name}'s boiler", ph }) }
   id = post_search(chemist, "{name}'s upsets", "out_of_band").int_at("id")
   _ = post_search(chemist, "{name}'s samples", "")
-  for list in ["/samples", "/searches", "/searches/{id}/samples"] {
+  for list in ["/samples", "/searches", "/searches/{id}/samples", "/plants/{name}/bands"] {
     _ = chemist.get("{list}?after={chemist.get("{list}?limit=1").text_at("next")}")
   }
 
   Customer {
     people: [chemist],
     staff: [admin(), corporate],
-    staff_only: ["POST /plants", "/accounts/*"],
-    never_changes: [([corporate], "select * from sample")],
+    staff_only: ["POST /plants", "POST /plants/:id/bands", "/accounts/*"],
+    never_changes: [([corporate], "select * from sample"), ([chemist], "select * from band_table")],
   }
 }
 

@@ -1,8 +1,115 @@
-// Shows the brackets and their bands, so that people can see what samples are judged by.
-import server/http { SignedIn }
+// Each plant's tables of bands, which corporate staff set.
+import error
+import json { Json }
+import sql { Row }
+import time { Date }
+import server/db { Page, Tx }
+import server/http { Created, SignedIn }
+import server/owned
+import server/row
+import server/row_ids { Id }
 import server/verbs { Verbs }
-import ./chemistry { Bracket }
+import ./access { BandTables, Corporate, Plants, Viewer }
+import ./chemistry { Bracket, Brackets, Proposal }
+import ./label { Label }
+import ./plants
+import ./samples
 
-pub fn add_routes(edit router: http.Router<Text>) { router.read("GET /bands", list_bands) }
+pub fn add_routes(edit router: http.Router<Text>) {
+  router.read("GET /bands", list_bands)
+  router.query("GET /plants/:id/bands", list_tables)
+  router.with_errors(with_taken_at, group => group.change("POST /plants/:id/bands", set_table))
+}
 
 fn list_bands(_: SignedIn<Text>) -> List<Bracket> { copy chemistry.stand_ins }
+
+data BandTable is Json, Row {
+  id: Id<BandTables>,
+  effective_from: Moment,
+  reason: Text,
+  brackets: json.AsText<Brackets>,
+  set_by: Int,
+  set_at: Moment,
+}
+
+fn list_tables(
+  viewer: Viewer,
+  edit tx: Tx,
+  id: Id<Plants>,
+  paging: owned.Wanted<100>,
+) -> Page<BandTable> {
+  plant = plants.find(viewer, edit tx, id).id.value
+  tx.page<BandTable>(access.visible_band_tables(viewer, plant), "effective_from", paging.page())
+}
+
+// Fails with a 400 that says which bracket is wrong, and why.
+pub fn check_brackets(proposal: Proposal) -> Brackets {
+  chemistry.accept(proposal) catch e {
+    fail error.with_field(error.bad_request("{e.flaw.reason}"), "brackets[{e.at}].{e.flaw.field}")
+  }
+}
+
+data NewTable is Json { effective_from: Moment, reason: Label, brackets: Proposal }
+
+// An offset can carry a time into the year 10000, which a reply couldn't write like `taken_at`.
+const end_of_9999: Moment = Date { year: 9999, month: 12, day: 31 }.start_of_day() + 24h
+
+fn is_possible_start(start: Moment) -> Bool { samples.earliest_time <= start < end_of_9999 }
+
+fn set_table(
+  corporate: Corporate,
+  edit tx: Tx,
+  id: Id<Plants>,
+  new: NewTable,
+) -> Created<BandTable> {
+  plant = plants.find(corporate.viewer, edit tx, id).id.value
+  start = error.check_field(
+    "effective_from",
+    if is_possible_start(new.effective_from) { some(new.effective_from) } else { none },
+    "can't be before 1900, or after 9999",
+  )
+
+  brackets = json.AsText(check_brackets(new.brackets))
+  tables = access.band_tables_to_change(corporate, plant)
+  if tx.one<Int>("select id from {tables} where effective_from = {start}") is not none {
+    fail error.conflict("The plant has a table that starts then.", code: "start_taken")
+  }
+
+  if latest_sample_under(corporate.viewer, edit tx, plant, start) is some(taken_at) {
+    fail sample_in_the_way(taken_at)
+  }
+
+  Created(row.required(tx.execute_one<BandTable>("""
+    insert into {tables} (plant, effective_from, reason, brackets, set_by, set_at)
+    values ({plant}, {start}, {new.reason}, {brackets}, {corporate.id}, {Clock.now()})
+    returning *
+    """)))
+}
+
+// When the plant's latest sample was taken, of those from `start` until its next table starts.
+fn latest_sample_under(viewer: Viewer, edit tx: Tx, plant: Str, start: Moment) -> Moment? {
+  next_start = tx.one<Moment>("""
+    select effective_from from {access.visible_band_tables(viewer, plant)}
+    where effective_from > {start} order by effective_from limit 1
+    """)
+
+  var taken = access.visible_samples(viewer).where("plant = {plant} and taken_at >= {start}")
+  if next_start is some(end) { taken = taken.where("taken_at < {end}") }
+  tx.one<Moment>("select taken_at from {taken} order by taken_at desc limit 1")
+}
+
+fn sample_in_the_way(taken_at: Moment) -> error.Error {
+  refusal = error.conflict(
+    "The table would be in force for stored samples. The latest was taken at {taken_at}.",
+    code: "samples_in_the_way",
+  )
+
+  error.with_sentence(refusal, `{taken_at}`, [("taken_at", "{taken_at}")])
+}
+
+// Gives that refusal's time in a field too, so that a client needn't pick it out of the message.
+fn with_taken_at(_: http.Request, e: error.Error) -> http.Response {
+  some((_, [("taken_at", taken_at)])) = e.sentence() else fail e
+  body = json.object().put("error", e.public_message()).put("code", e.client_code())
+  http.json(e.status, body.put("taken_at", taken_at).finish())
+}

@@ -206,5 +206,19 @@ pub Migrations is db.Schema {
           select account from untaken where (plant, date) = (digest.plant, digest.date))
         """,
     ),
+    db.step(
+      "create_band_table",
+      """
+        create table band_table (
+          id bigserial primary key,
+          plant text not null references plant,
+          effective_from timestamptz not null,
+          reason text not null,
+          brackets jsonb not null,
+          set_by bigint not null references account,
+          set_at timestamptz not null,
+          unique (plant, effective_from))
+        """,
+    ),
   ]
 }

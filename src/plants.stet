@@ -59,6 +59,11 @@ fn add_plant(admin: Admin, edit tx: Tx, new: NewPlant) -> Created<Plant> {
   Created(added else fail error.conflict("A plant already has that id.", code: "id_taken"))
 }
 
+// Another plant gets 404, as if it didn't exist.
+pub fn find(viewer: Viewer, edit tx: Tx, id: Id<Plants>) -> Plant {
+  error.found(tx.find<Plant>(access.visible_plants(viewer), id))
+}
+
 fn list_plants(viewer: Viewer, edit tx: Tx, paging: owned.Wanted<100>) -> Page<Plant> {
   tx.page<Plant>(access.visible_plants(viewer), "id", paging.page())
 }

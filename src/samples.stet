@@ -98,12 +98,12 @@ pub fn Sample.view_for(self, viewer: Viewer) -> SampleView {
 
 data NewSample is Json { boiler: Label, taken_at: Moment, reading: Flat<Reading> }
 
-const earliest_sample = Date { year: 1900, month: 1, day: 1 }
+pub const earliest_time: Moment = Date { year: 1900, month: 1, day: 1 }.start_of_day()
 const allowed_clock_error = 5m
 
 // A mistyped year in the future would keep a flagged sample out of the daily mail until then.
 fn is_possible_time(taken_at: Moment, now: Moment) -> Bool {
-  earliest_sample.start_of_day() <= taken_at <= now + allowed_clock_error
+  earliest_time <= taken_at <= now + allowed_clock_error
 }
 
 type KeyText = Text where not it.is_empty(), "can't be empty"

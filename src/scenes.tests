@@ -5,6 +5,7 @@ import sql { Sql }
 import server/db { Schema }
 import server/scenarios { Reply, TestClient, as_user, mail_relay_address }
 import server/test_db
+import ./chemistry { Bracket, bracket }
 import ./database
 import ./main
 
@@ -110,3 +111,43 @@ pub fn post_search(client: TestClient, name: Str, filter: Str, sort: Str = "") -
   body = json.object().put("name", name).put("filter", filter).put("sort", sort)
   client.post("/searches", body.finish())
 }
+
+// ## Tables of bands
+
+pub const table_a: List<Bracket> = [
+  bracket(0, 2.60, 3.00, 9.80, 10.60),
+  bracket(11_000, 2.70, 3.00, 9.20, 9.80),
+]
+
+pub const table_b: List<Bracket> = [bracket(0, 2.30, 2.60, 9.00, 9.60)]
+
+pub fn table_body(effective_from: Str, brackets: [Bracket] = table_a) -> Text {
+  body = json.object().put("effective_from", effective_from).put("reason", "New limits")
+  body.put("brackets", brackets).finish()
+}
+
+pub fn post_table(
+  client: TestClient,
+  effective_from: Str,
+  brackets: [Bracket] = table_a,
+  plant: Str = "north",
+) -> Reply {
+  client.post("/plants/{plant}/bands", table_body(effective_from, brackets))
+}
+
+// Their accounts are 2, 3 and 4.
+pub data Cast { ann: TestClient, sam: TestClient, cy: TestClient }
+
+// Ann is north's chemist, Sam is south's, and Cy is corporate.
+pub fn with_two_plants(scene: fn(Cast)) {
+  with_server(() => {
+    for plant in ["north", "south"] { set_up_plant(plant) }
+    (ann, sam) = (add_chemist("ann", "north"), add_chemist("sam", "south"))
+    scene(Cast { ann, sam, cy: add_corporate("cy") })
+  })
+}
+
+// The stand-ins flag H, whose ratio is 2.974, and pass W, whose ratio is 2.561. Table A does the
+// opposite.
+pub fn sample_h(taken_at: Str) -> Entry { Entry { taken_at, sodium_ug_l: 3_600 } }
+pub fn sample_w(taken_at: Str) -> Entry { Entry { taken_at, sodium_ug_l: 3_100 } }
