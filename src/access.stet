@@ -218,6 +218,10 @@ pub fn visible_band_tables(viewer: Viewer, plant: Str) -> sql.Rows<BandTables> {
   band_tables_at(plant).read_only()
 }
 
+pub fn own_band_tables(chemist: Chemist) -> sql.Rows<BandTables> {
+  band_tables_at(chemist.plant).read_only()
+}
+
 pub fn band_tables_to_change(_: Corporate, plant: Str) -> sql.Writable<BandTables, sql.Everyone> {
   band_tables_at(plant)
 }
@@ -234,7 +238,7 @@ Samples is tables.Shared {
     "id", "plant", "boiler", "taken_at", "date", "entered_by",
     "sodium_ug_l", "phosphate_ug_l", "ph", "pressure_kpa",
     "ratio_min", "ratio_max", "ph_min", "ph_max", "ratio_level", "ph_level", "out_of_band",
-    "request_hash",
+    "request_hash", "band_table",
   ]
 }
 

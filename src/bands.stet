@@ -9,7 +9,7 @@ import server/owned
 import server/row
 import server/row_ids { Id }
 import server/verbs { Verbs }
-import ./access { BandTables, Corporate, Plants, Viewer }
+import ./access { BandTables, Chemist, Corporate, Plants, Viewer }
 import ./chemistry { Bracket, Brackets, Proposal }
 import ./label { Label }
 import ./plants
@@ -30,6 +30,40 @@ data BandTable is Json, Row {
   brackets: json.AsText<Brackets>,
   set_by: Int,
   set_at: Moment,
+}
+
+// The latest of these tables to have started. With none, the stand-ins are in force.
+fn table_at(edit tx: Tx, tables: sql.Rows<BandTables>, at: Moment) -> BandTable? {
+  tx.one<BandTable>(
+    "select * from {tables} where effective_from <= {at} order by effective_from desc limit 1"
+  )
+}
+
+// What was in force at a plant at one moment. `band_table` is 0 for the stand-ins.
+pub check InForce {
+  pub readonly plant: Text,
+  pub readonly at: Moment,
+  pub readonly band_table: Int,
+  pub readonly brackets: Brackets,
+}
+
+// Transactions are serializable, so this stays true until `tx` commits.
+pub fn in_force(chemist: Chemist, edit tx: Tx, at: Moment) -> InForce {
+  claim before access.band_tables_at(plant) { plant == chemist.plant }
+  claim if succeeds {
+    result.plant == chemist.plant and result.at == at and any table_at(_, _, asked) returned found {
+      asked == at and match found {
+        some(stored) =>
+          result.band_table == stored.id.value and result.brackets == stored.brackets.value
+        none => result.band_table == 0 and result.brackets == chemistry.stand_ins
+      }
+    }
+  }
+
+  plant = chemist.plant
+  found = table_at(edit tx, access.own_band_tables(chemist), at)
+    else return InForce { plant, at, band_table: 0, brackets: chemistry.stand_ins }
+  InForce { plant, at, band_table: found.id.value, brackets: found.brackets.value }
 }
 
 fn list_tables(

@@ -1,9 +1,11 @@
-import server/scenarios { Reply, anonymous }
+import server/scenarios {
+  Reply, TestClient, anonymous, checkpoint, kill, last_as_reply, move_clock, start, wait,
+}
 import server/test_db
 import ./chemistry { bracket }
 import ./scenes {
-  Cast, add_corporate, admin, enter, ids_on_all_pages, post_sample, post_table, sample_h, table_a,
-  table_b, table_body, with_server, with_two_plants,
+  Cast, Entry, sample_w, add_corporate, admin, enter, ids_on_all_pages, post_sample, post_table,
+  sample_h, table_a, table_b, table_body, with_server, with_two_plants,
 }
 
 with scenarios
@@ -37,7 +39,7 @@ test "a table comes back as it was set, with who set it and when" {
 test "tables are set in any order and listed by their starts, which can't be shared" {
   with_two_plants(cast => {
     starts = [march, "9999-12-31T23:59:59.999999Z", "1900-01-01T00:00:00Z", april, february]
-    ids = starts.map(start => post_table(cast.cy, start).int_at("id"))
+    ids = starts.map(from => post_table(cast.cy, from).int_at("id"))
     expect ids_on_all_pages(cast.ann, "/plants/north/bands?") == [2, 4, 0, 3, 1].map(at => ids[at])
 
     again = post_table(cast.cy, "2026-02-01T01:00:00+01:00", table_b)
@@ -85,6 +87,78 @@ test "a bad table is refused, with where and why, and nothing is stored" {
   })
 }
 
+// A sample's `ratio_level` and `band_table`.
+fn judged(sample: Reply) -> (Text, Int) {
+  (sample.text_at("ratio_level"), sample.int_at("band_table"))
+}
+
+fn count(client: TestClient, filter: Str) -> Int {
+  client.get("/samples/count?filter={filter.percent_encode()}").int_at("count")
+}
+
+test "a sample is judged and mailed by the table in force at its plant when it was taken" {
+  with_two_plants(cast => {
+    Cast { ann, sam, cy } = cast
+    a = post_table(cy, march).int_at("id")
+    expect judged(post_sample(ann, sample_h("2026-02-28T23:59:59Z"))) == ("high", 0)
+    (h, w) = (post_sample(ann, sample_h(march)), post_sample(ann, sample_w(march)))
+    expect judged(h) == ("within", a) and h.json_at("out_of_band") == "false"
+    expect judged(w) == ("low", a)
+    expect judged(post_sample(sam, sample_h(march))) == ("high", 0)
+    expect count(ann, "band_table = 0") == 1 and count(cy, "band_table = 0") == 2
+    expect ids_on_all_pages(ann, "/samples?sort=-band_table")[..2]
+      == [w, h].map(it => it.int_at("id"))
+
+    since = checkpoint()
+    move_clock(24h)
+    wait(5s)
+    mail = last_as_reply(since.outgoing_calls("MAIL ann@example.com")).body
+    expect mail.contains(
+      "Sample {w.int_at("id")}, boiler B1, 2026-03-01 00:00, 12000 kPa: "
+        + "ratio 2.561 is LOW (2.70 to 3.00)"
+    )
+
+    expect not mail.contains("Sample {h.int_at("id")}")
+  })
+}
+
+test "a table's boundaries and limits are exact" {
+  with_two_plants(cast => {
+    expect post_table(cast.cy, march).status() == 201
+    h = sample_h("2026-03-02T00:00:00Z")
+    for (entry, ratio, levels) in [
+      (Entry { ..h, pressure_kpa: 11_000 }, "2.974", ("within", "within")),
+      (Entry { ..h, pressure_kpa: 10_999 }, "2.974", ("within", "low")),
+      (Entry { ..h, sodium_ug_l: 68_970, phosphate_ug_l: 94_971 }, "3.000", ("within", "within")),
+      (Entry { ..h, sodium_ug_l: 68_971, phosphate_ug_l: 94_971 }, "3.000", ("high", "within")),
+    ] {
+      sample = post_sample(cast.ann, entry)
+      expect sample.json_at("ratio") == ratio
+      expect sample.text_at("ratio_level") == levels.0 and sample.text_at("ph_level") == levels.1
+      expect sample.json_at("out_of_band") == "{levels != ("within", "within")}"
+    }
+  })
+}
+
+test "a plant can load its old limits and then its old records, across a restart" {
+  with_two_plants(cast => {
+    Cast { ann, cy, .. } = cast
+    a = post_table(cy, march)
+    _ = enter(ann, sample_h("2026-03-10T00:00:00Z"))
+    b = post_table(cy, february, table_b)
+    expect b.status() == 201
+    expect post_table(cy, "2026-02-01T01:00:00+01:00", table_b).status() == 409
+
+    kill()
+    start([])
+    old_record = post_sample(ann, sample_h("2026-02-15T00:00:00Z"))
+    expect judged(old_record) == ("high", b.int_at("id"))
+    expect old_record.json_at("ratio_max") == "2.60"
+    expect ann.get("/plants/north/bands").json_at("items") == "[{b.body},{a.body}]"
+    expect a.int_at("set_by") == 4 and b.int_at("set_by") == 4
+  })
+}
+
 fn expect_in_the_way(reply: Reply, taken_at: Str) {
   expect reply.status() == 409 and reply.text_at("code") == "samples_in_the_way"
   expect reply.text_at("taken_at") == taken_at and reply.text_at("error").contains(taken_at)
@@ -95,13 +169,13 @@ test "a table can't be put in force for a stored sample" {
     (ann, entry) = (cast.ann.with_header("idempotency-key", "k"), sample_h("2026-03-10T08:00:00Z"))
     stored = post_sample(ann, entry)
     _ = enter(cast.sam, sample_h(april))
-    for start in [march, "2026-03-10T08:00:00Z"] {
-      expect_in_the_way(post_table(cast.cy, start), "2026-03-10T08:00:00.000Z")
+    for from in [march, "2026-03-10T08:00:00Z"] {
+      expect_in_the_way(post_table(cast.cy, from), "2026-03-10T08:00:00.000Z")
     }
 
     expect post_table(cast.cy, "2026-03-10T08:00:01Z").status() == 201
     expect_in_the_way(post_table(cast.cy, february, table_b), "2026-03-10T08:00:00.000Z")
-    expect stored.text_at("ratio_level") == "high"
+    expect judged(stored) == ("high", 0)
     expect ann.get("/samples/{stored.int_at("id")}").body == stored.body
     expect post_sample(ann, entry).body == stored.body and stored_count() == 1
   })

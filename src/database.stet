@@ -113,8 +113,7 @@ pub Migrations is db.Schema {
     ),
     db_rules.on_update("sample_is_in_one_digest", "sample", "old.digest_date is null"),
     db_rules.on_delete("sample_is_kept", "sample", "false"),
-    // These are `chemistry.stand_ins` again, and a test fails if the two differ. The rule is only
-    // about new samples, so to change the brackets, drop it and add another under a new name.
+    // `band_is_the_one_in_force` has replaced this.
     db_rules.on_insert(
       "band_matches_pressure",
       "sample",
@@ -220,5 +219,40 @@ pub Migrations is db.Schema {
           unique (plant, effective_from))
         """,
     ),
+    db.step("add_band_table", "alter table sample add column band_table bigint not null default 0"),
+    db_rules.on_update("band_table_is_final", "sample", "new.band_table = old.band_table"),
+    // The `case` is `chemistry.stand_ins` again, and a test fails if the two differ. As one of
+    // db_rules', this would have a plant's samples commit one at a time, at a quarter of the speed.
+    db.step(
+      "band_is_the_one_in_force",
+      """
+        create function check_band() returns trigger language plpgsql as $$ begin
+          if array[new.band_table, new.ratio_min, new.ratio_max, new.ph_min, new.ph_max]
+            is distinct from coalesce(
+              (select array[id, ratio_min, ratio_max, ph_min, ph_max]
+                from (
+                    select id, brackets from band_table
+                    where plant = new.plant and effective_from <= new.taken_at
+                    order by effective_from desc limit 1) in_force,
+                  jsonb_to_recordset(brackets) as bracket (from_kpa bigint, band jsonb),
+                  jsonb_to_record(band)
+                    as limits (ratio_min numeric, ratio_max numeric, ph_min numeric, ph_max numeric)
+                where from_kpa <= new.pressure_kpa order by from_kpa desc limit 1),
+              case
+                when new.pressure_kpa >= 18000 then array[0, 2.40, 2.60, 9.20, 9.50]
+                when new.pressure_kpa >= 14000 then array[0, 2.40, 2.70, 9.10, 9.70]
+                when new.pressure_kpa >= 10000 then array[0, 2.30, 2.80, 9.10, 9.90]
+                when new.pressure_kpa >= 6000 then array[0, 2.30, 2.90, 9.10, 10.20]
+                when new.pressure_kpa >= 0 then array[0, 2.20, 3.00, 9.00, 10.50]
+              end)
+          then raise check_violation using constraint = tg_name;
+          end if;
+          return null;
+        end $$;
+        create trigger band_is_the_one_in_force after insert on sample
+          for each row execute function check_band()
+        """,
+    ),
+    db_rules.drop("band_matches_pressure"),
   ]
 }

@@ -4,7 +4,7 @@ import sql
 import server/scenarios
 import server/test_db
 import ./chemistry { Level, stand_ins }
-import ./scenes { Entry, add_chemist, enter, set_up_plant, with_server }
+import ./scenes { Entry, add_chemist, enter, admin, post_table, set_up_plant, table_a, with_server }
 
 with scenarios
 
@@ -90,7 +90,29 @@ test "at both ends of each bracket, the database takes that bracket's band and n
           if other.band == bracket.band {
             expect refusal(insert_copy(changes)) is none
           } else {
-            expect breaks("band_matches_pressure", insert_copy(changes))
+            expect breaks("band_is_the_one_in_force", insert_copy(changes))
+          }
+        }
+      }
+    }
+  })
+}
+
+test "the database takes the band of the table that's in force, and no other" {
+  with_a_sample(Entry { sodium_ug_l: 0, ph: 0.0 }, () => {
+    (before, start) = ("2027-03-01T08:59:59.999999Z", "2027-03-01T09:00:00Z")
+    expect post_table(admin(), start).int_at("id") == 1
+    expect post_table(admin(), before, plant: "south").int_at("id") == 2
+    choices = [(0, stand_ins[2]), (1, table_a[0]), (1, table_a[1])]
+    for right, (taken_at, pressure) in [(before, 11_000), (start, 10_999), (start, 11_000)] {
+      for band_table in 0..3 {
+        for (_, other) in choices {
+          changes = json.encode(other.band).trim_suffix("}")
+            + ",\"band_table\":{band_table},\"taken_at\":\"{taken_at}\",\"pressure_kpa\":{pressure}}"
+          if (band_table, other) == choices[right] {
+            expect refusal(insert_copy(changes)) is none
+          } else {
+            expect breaks("band_is_the_one_in_force", insert_copy(changes))
           }
         }
       }
@@ -127,6 +149,7 @@ test "the database refuses to change or delete a sample" {
     expect breaks("sample_is_final", "update sample set entered_by = 3")
     expect breaks("sample_is_final", "update sample set entered_by = 4, plant = 'south'")
     expect breaks("request_hash_is_final", "update sample set request_hash = 'other'")
+    expect breaks("band_table_is_final", "update sample set band_table = 1")
     expect breaks("sample_is_kept", "delete from sample")
     expect test_db.rows("select * from sample") == before
   })

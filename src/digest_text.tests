@@ -19,6 +19,7 @@ fn sample_of(id: Int, at: Str, reading: Reading) -> Sample {
     date: north().date_at(taken_at),
     entered_by: 2,
     reading,
+    band_table: 0,
     verdict: chemistry.judge(chemistry.stand_ins, reading),
   }
 }

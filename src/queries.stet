@@ -44,6 +44,7 @@ fn sample_table(viewer: Viewer) -> db_query.Table {
       column("phosphate_ug_l", :int),
       column("ph", :decimal),
       column("pressure_kpa", :int),
+      column("band_table", :int),
       column("ratio_min", :decimal),
       column("ratio_max", :decimal),
       column("ph_min", :decimal),

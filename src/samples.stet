@@ -12,6 +12,7 @@ import server/row
 import server/row_ids { Id }
 import server/verbs { Verbs }
 import ./access { Chemist, Samples, Viewer }
+import ./bands { InForce }
 import ./chemistry { Band, Level, Reading, Thousandths, Verdict }
 import ./label { Label }
 import ./plants { Plant }
@@ -30,6 +31,7 @@ pub data Sample is Row {
   date: Date,  // at the plant
   entered_by: Int,
   reading: Reading,
+  band_table: Int,  // the id of the table that judged it, or 0 for the stand-ins
   verdict: Verdict,
 }
 
@@ -43,6 +45,7 @@ pub type SampleView {
   entered_by: Int,
   reading: Flat<Reading>,
   ratio: Thousandths?,
+  band_table: Int,
   band: Flat<Band>,
   ratio_level: Level,
   ph_level: Level,
@@ -62,6 +65,7 @@ spec fn shows(view: SampleView, sample: Sample) -> Bool {
     and view.entered_by == sample.entered_by
     and view.reading.value == sample.reading
     and view.ratio == sample.reading.shown_ratio()
+    and view.band_table == sample.band_table
     and view.band.value == sample.verdict.band
     and view.ratio_level == sample.verdict.ratio_level
     and view.ph_level == sample.verdict.ph_level
@@ -80,6 +84,7 @@ fn Sample.view(self) -> SampleView {
     entered_by: @entered_by,
     reading: Flat(@reading),
     ratio: @reading.shown_ratio(),
+    band_table: @band_table,
     band: Flat(@verdict.band),
     ratio_level: @verdict.ratio_level,
     ph_level: @verdict.ph_level,
@@ -146,16 +151,16 @@ fn add_sample(
   retry: RetryKey,
 ) -> Created<SampleView> {
   // What's stored is what was entered.
-  claim before try_to_store(_, _, sample, _) {
+  claim before try_to_store(_, _, _, sample, _) {
     sample.boiler == new.boiler
       and sample.taken_at == new.taken_at
       and sample.reading == new.reading.value
   }
 
   // It's stored once. The reply shows it, or else the sample that this request stored before.
-  claim before try_to_store(_, _, _, _) { not try_to_store returned true }
+  claim before try_to_store(_, _, _, _, _) { not try_to_store returned true }
   claim if succeeds {
-    (any try_to_store(_, _, sample, _) returned is_stored {
+    (any try_to_store(_, _, _, sample, _) returned is_stored {
       is_stored and shows(result.value, sample)
     })
       or (any find_earlier(_, _, _) returned found {
@@ -179,6 +184,7 @@ fn add_sample(
     return Created(earlier.view())
   }
 
+  in_force = bands.in_force(chemist, edit tx, taken_at)
   loop {
     sample = Sample {
       id: new_id(),
@@ -188,10 +194,14 @@ fn add_sample(
       date: plant.date_at(taken_at),
       entered_by: chemist.id,
       reading,
-      verdict: chemistry.judge(chemistry.stand_ins, reading),
+      band_table: in_force.band_table,
+      verdict: chemistry.judge(in_force.brackets, reading),
     }
 
-    if try_to_store(chemist, edit tx, sample, request_hash) { return Created(sample.view()) }
+    if try_to_store(chemist, edit tx, in_force, sample, request_hash) {
+      return Created(sample.view())
+    }
+
     if find_earlier(chemist, edit tx, request_hash) is some(earlier) {
       return Created(earlier.view())
     }
@@ -207,8 +217,16 @@ fn new_id() -> Id<Samples> {
 data NewRow is Row { sample: Sample, request_hash: RequestHash? }
 
 // Every sample is added here. Returns false, and stores nothing, if the id or the hash is taken.
-fn try_to_store(chemist: Chemist, edit tx: Tx, sample: Sample, request_hash: RequestHash?) -> Bool {
-  proved require sample.verdict == chemistry.judge(chemistry.stand_ins, sample.reading)
+fn try_to_store(
+  chemist: Chemist,
+  edit tx: Tx,
+  in_force: InForce,
+  sample: Sample,
+  request_hash: RequestHash?,
+) -> Bool {
+  proved require in_force.plant == sample.plant and in_force.at == sample.taken_at
+  proved require sample.band_table == in_force.band_table
+  proved require sample.verdict == chemistry.judge(in_force.brackets, sample.reading)
   proved require sample.plant == chemist.plant and sample.entered_by == chemist.id
   claim before Tx.insert_all<Samples, sql.Everyone, NewRow>(_, _, items, _) {
     items.size == 1 and items[0].sample == sample

@@ -26,7 +26,8 @@ test "a sample comes back with its ratio, its band and its flag" {
       == "\{\"id\":{id},"
         + `"plant":"north","boiler":"B1","taken_at":"2027-03-01T08:00:00.000Z",`
         + `"date":"2027-03-01","entered_by":2,"sodium_ug_l":3600,"phosphate_ug_l":5000,`
-        + `"ph":9.40,"pressure_kpa":12000,"ratio":2.974,"ratio_min":2.30,"ratio_max":2.80,`
+        + `"ph":9.40,"pressure_kpa":12000,"ratio":2.974,"band_table":0,`
+        + `"ratio_min":2.30,"ratio_max":2.80,`
         + `"ph_min":9.10,"ph_max":9.90,"ratio_level":"high","ph_level":"within","out_of_band":true}`
     expect ann.get("/samples/{id}").body == added.body
   })
@@ -56,7 +57,7 @@ test "readings at the edges are stored with the right flag" {
 
 test "a sample keeps its band and its flag once the brackets differ" {
   with_samples_from_other_brackets(ann => {
-    band = `"ratio_min":2.60,"ratio_max":3.00,"ph_min":9.50,"ph_max":10.10,`
+    band = `"band_table":0,"ratio_min":2.60,"ratio_max":3.00,"ph_min":9.50,"ph_max":10.10,`
     (passed, flagged) = (ann.get("/samples/1").body, ann.get("/samples/2").body)
     expect passed.ends_with(
       band + `"ratio_level":"within","ph_level":"within","out_of_band":false}`
