@@ -27,7 +27,12 @@ fn set_up_customer(name: Str) -> Customer {
   Customer {
     people: [chemist],
     staff: [admin(), corporate],
-    staff_only: ["POST /plants", "POST /plants/:id/bands", "/accounts/*"],
+    staff_only: [
+      "POST /plants",
+      "POST /plants/:id/bands",
+      "DELETE /plants/:id/bands/:table",
+      "/accounts/*",
+    ],
     never_changes: [([corporate], "select * from sample"), ([chemist], "select * from band_table")],
   }
 }

@@ -19,6 +19,7 @@ pub fn add_routes(edit router: http.Router<Text>) {
   router.read("GET /bands", list_bands)
   router.query("GET /plants/:id/bands", list_tables)
   router.with_errors(with_taken_at, group => group.change("POST /plants/:id/bands", set_table))
+  router.change("DELETE /plants/:id/bands/:table", remove_table)
 }
 
 fn list_bands(_: SignedIn<Text>) -> List<Bracket> { copy chemistry.stand_ins }
@@ -118,6 +119,18 @@ fn set_table(
     values ({plant}, {start}, {new.reason}, {brackets}, {corporate.id}, {Clock.now()})
     returning *
     """)))
+}
+
+// No sample is judged again, so those that a table has judged are just those taken while it's in
+// force, and an index finds them by their time.
+fn remove_table(corporate: Corporate, edit tx: Tx, id: Id<Plants>, table: Id<BandTables>) {
+  tables = access.band_tables_to_change(corporate, id.value)
+  start = error.found(tx.find<BandTable>(tables, table)).effective_from
+  if latest_sample_under(corporate.viewer, edit tx, id.value, start) is not none {
+    fail error.conflict("That table has judged a sample.", code: "table_in_use")
+  }
+
+  tx.must_change("delete from {tables} where id = {table}")
 }
 
 // When the plant's latest sample was taken, of those from `start` until its next table starts.

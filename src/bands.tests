@@ -192,11 +192,29 @@ test "the refusal gives the latest sample before the next table, to the microsec
   })
 }
 
-test "a chemist can't set a table, or list another plant's" {
+test "a table can be removed until it has judged a sample" {
+  with_two_plants(cast => {
+    Cast { ann, cy, .. } = cast
+    (a, b) = (post_table(cy, march).int_at("id"), post_table(cy, april, table_b).int_at("id"))
+    _ = enter(ann, sample_h("2026-03-10T00:00:00Z"))
+    in_use = cy.delete("/plants/north/bands/{a}")
+    expect in_use.status() == 409 and in_use.text_at("code") == "table_in_use"
+    expect cy.delete("/plants/north/bands/{b}").status() == 204
+    expect cy.delete("/plants/north/bands/{b}").status() == 404
+    expect judged(post_sample(ann, sample_h("2026-04-10T00:00:00Z"))) == ("within", a)
+  })
+}
+
+test "a chemist can't set or remove a table, or list another plant's" {
   with_two_plants(cast => {
     Cast { ann, sam, cy } = cast
-    expect post_table(cy, march).status() == 201
+    a = post_table(cy, march).int_at("id")
+    for plant in ["south", "nowhere"] {
+      expect cy.delete("/plants/{plant}/bands/{a}").status() == 404
+    }
+
     for plant in ["north", "south", "nowhere"] {
+      expect ann.delete("/plants/{plant}/bands/{a}").status() == 403
       expect post_table(ann, april, plant: plant).status() == 403
     }
 

@@ -254,5 +254,29 @@ pub Migrations is db.Schema {
         """,
     ),
     db_rules.drop("band_matches_pressure"),
+    db_rules.on_update("band_table_is_never_edited", "band_table", "false"),
+    // A table can't come or go if that would change which one is in force for a stored sample. This
+    // is a plain trigger too, since a rule that reads samples makes them take turns.
+    db.step(
+      "no_sample_changes_table",
+      """
+        create function check_no_sample_under() returns trigger language plpgsql as $$
+        declare
+          changed band_table := case tg_op when 'INSERT' then new else old end;
+          next_start timestamptz := (
+            select min(effective_from) from band_table
+            where plant = changed.plant and effective_from > changed.effective_from);
+        begin
+          if (select max(taken_at) from sample
+            where plant = changed.plant and taken_at >= changed.effective_from
+              and taken_at < coalesce(next_start, 'infinity')) is not null
+          then raise check_violation using constraint = tg_name;
+          end if;
+          return null;
+        end $$;
+        create trigger no_sample_changes_table after insert or delete on band_table
+          for each row execute function check_no_sample_under()
+        """,
+    ),
   ]
 }

@@ -163,3 +163,28 @@ test "a sample can be put in a digest, and then can't be moved or taken out" {
     expect breaks("sample_is_in_one_digest", "update sample set digest_date = null")
   })
 }
+
+// Adds a copy of the first table, with another start.
+fn insert_table(start: Str) -> sql.Statement {
+  """
+    insert into band_table (plant, effective_from, reason, brackets, set_by, set_at)
+    select plant, {start}::text::timestamptz, reason, brackets, set_by, set_at
+    from band_table where id = 1
+    """
+}
+
+test "the database refuses to edit a table, or to change which one a sample is under" {
+  with_a_sample(() => {
+    expect post_table(admin(), "2027-03-01T09:00:00Z").int_at("id") == 1
+    expect breaks("band_table_is_never_edited", "update band_table set reason = 'Other'")
+    for start in ["2027-01-01T00:00:00Z", "2027-03-01T08:00:00Z"] {
+      expect breaks("no_sample_changes_table", insert_table(start))
+    }
+
+    expect refusal(insert_table("2027-03-01T08:00:00.000001Z")) is none
+    _ = enter(add_chemist("di", "north"), Entry { taken_at: "2027-03-01T09:00:00Z" })
+    expect breaks("no_sample_changes_table", "delete from band_table where id = 1")
+    expect breaks("no_sample_changes_table", "delete from band_table")
+    expect refusal("delete from band_table where id <> 1") is none
+  })
+}
