@@ -86,6 +86,11 @@ pub fn Viewer.sees_every_plant(self) -> Bool {
   @reach is :every_plant
 }
 
+// Only a chemist has one.
+pub fn Viewer.own_plant(self) -> Text? {
+  if @reach is :one_plant(plant) { plant } else { none }
+}
+
 // A statement is only given rows that pass this. Replies test it again on what comes back, since a
 // proof can't see what the database does.
 pub fn Viewer.may_see(self, plant: Str) -> Bool {

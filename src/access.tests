@@ -24,6 +24,7 @@ fn set_up_customer(name: Str) -> Customer {
     _ = chemist.get("{list}?after={chemist.get("{list}?limit=1").text_at("next")}")
   }
 
+  _ = chemist.get("/bands?plant={name}&at=2027-02-01T00:00:00Z")
   Customer {
     people: [chemist],
     staff: [admin(), corporate],
@@ -41,7 +42,7 @@ fn set_up_customer(name: Str) -> Customer {
 // chemist can see or change another plant's data.
 test "each route keeps plants apart" {
   set_time_limit(5m)
-  access_test.run(with_server, set_up_customer, [:shared("/bands")], read_rows: test_db.rows)
+  access_test.run(with_server, set_up_customer, read_rows: test_db.rows)
 }
 
 // This compares every byte that Ann is sent, with and without south's samples. So it also finds a

@@ -1,28 +1,27 @@
-// Each plant's tables of bands, which corporate staff set.
+// Each plant's tables of bands, which corporate staff set, and which of them is in force when.
 import error
 import json { Json }
 import sql { Row }
 import time { Date }
 import server/db { Page, Tx }
-import server/http { Created, SignedIn }
+import server/http { Created }
 import server/owned
 import server/row
 import server/row_ids { Id }
 import server/verbs { Verbs }
 import ./access { BandTables, Chemist, Corporate, Plants, Viewer }
-import ./chemistry { Bracket, Brackets, Proposal }
+import ./chemistry { Brackets, Proposal }
 import ./label { Label }
 import ./plants
+import ./queries
 import ./samples
 
 pub fn add_routes(edit router: http.Router<Text>) {
-  router.read("GET /bands", list_bands)
+  router.query("GET /bands", show_brackets)
   router.query("GET /plants/:id/bands", list_tables)
   router.with_errors(with_taken_at, group => group.change("POST /plants/:id/bands", set_table))
   router.change("DELETE /plants/:id/bands/:table", remove_table)
 }
-
-fn list_bands(_: SignedIn<Text>) -> List<Bracket> { copy chemistry.stand_ins }
 
 data BandTable is Json, Row {
   id: Id<BandTables>,
@@ -65,6 +64,17 @@ pub fn in_force(chemist: Chemist, edit tx: Tx, at: Moment) -> InForce {
   found = table_at(edit tx, access.own_band_tables(chemist), at)
     else return InForce { plant, at, band_table: 0, brackets: chemistry.stand_ins }
   InForce { plant, at, band_table: found.id.value, brackets: found.brackets.value }
+}
+
+data Wanted is http.Query { plant: Text?, at: Moment? }
+
+fn show_brackets(viewer: Viewer, edit tx: Tx, request: http.Request, wanted: Wanted) -> Brackets {
+  queries.refuse_other_parameters(request, ["plant", "at"], "route")
+  named = wanted.plant else viewer.own_plant() else return chemistry.stand_ins
+  plant = plants.find(viewer, edit tx, Id<Plants>(named)).id.value
+  found = table_at(edit tx, access.visible_band_tables(viewer, plant), wanted.at else Clock.now())
+    else return chemistry.stand_ins
+  found.brackets.value
 }
 
 fn list_tables(

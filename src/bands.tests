@@ -2,7 +2,7 @@ import server/scenarios {
   Reply, TestClient, anonymous, checkpoint, kill, last_as_reply, move_clock, start, wait,
 }
 import server/test_db
-import ./chemistry { bracket }
+import ./chemistry { bracket, stand_ins }
 import ./scenes {
   Cast, Entry, sample_w, add_corporate, admin, enter, ids_on_all_pages, post_sample, post_table,
   sample_h, table_a, table_b, table_body, with_server, with_two_plants,
@@ -223,5 +223,52 @@ test "a chemist can't set or remove a table, or list another plant's" {
     expect sam.get("/plants/south/bands").int_at("items.size") == 0
     expect cy.get("/plants/nowhere/bands").status() == 404
     expect post_table(cy, march, plant: "nowhere").status() == 404 and stored_count() == 1
+  })
+}
+
+test "the brackets that are shown are those in force, at a chemist's own plant and now by default" {
+  with_two_plants(cast => {
+    Cast { ann, sam, cy } = cast
+    expect post_table(cy, march).status() == 201
+    expect post_table(cy, "2027-03-02T00:00:00Z", table_b).status() == 201
+    (a, b, usual) = (json.encode(table_a), json.encode(table_b), json.encode(stand_ins))
+    for (client, query, brackets) in [
+      (ann, "", a),
+      (ann, "?plant=north", a),
+      (ann, "?at={february}", usual),
+      (ann, "?at=2026-03-01T00:59:59.999999%2B01:00", usual),
+      (ann, "?at={march}", a),
+      (ann, "?at=0000-01-01T00:00:00%2B23:00", usual),
+      (ann, "?at=9999-12-31T23:59:59-23:00", b),
+      (sam, "", usual),
+      (cy, "", usual),
+      (cy, "?at={march}", usual),
+      (cy, "?plant=north", a),
+      (cy, "?plant=south", usual),
+      (admin(), "?at=2028-01-01T00:00:00Z&plant=north", b),
+    ] {
+      expect client.get("/bands{query}").body == brackets
+    }
+
+    move_clock(24h)
+    expect ann.get("/bands").body == b
+  })
+}
+
+test "the brackets aren't shown for another plant, or with a parameter that's wrong" {
+  with_two_plants(cast => {
+    Cast { sam, cy, .. } = cast
+    expect post_table(cy, march).status() == 201
+    (norths, nowheres) = (sam.get("/bands?plant=north"), sam.get("/bands?plant=nowhere"))
+    expect norths.status() == 404 and nowheres.status() == 404 and norths.body == nowheres.body
+    expect cy.get("/bands?plant=nowhere").status() == 404
+    for (query, field) in [
+      ("plnat=north", "plnat"),
+      ("limit=1", "limit"),
+      ("at=2026-03-01", "at"),
+    ] {
+      refused = cy.get("/bands?{query}")
+      expect refused.status() == 400 and refused.text_at("field") == field
+    }
   })
 }

@@ -111,11 +111,11 @@ pub fn count(viewer: Viewer, edit tx: Tx, query: Query) -> Count {
 
 // The library ignores a parameter that no input reads, so a misspelled search would be answered as
 // if it had asked something else.
-pub fn refuse_other_parameters(request: http.Request, known: [Str]) {
+pub fn refuse_other_parameters(request: http.Request, known: [Str], what: Literal = "search") {
   query = request.target().cut('?').1 else return
   for parameter in url.parse_query(query) {
     if not known.has(parameter.name) {
-      fail error.with_field(error.bad_request("this search has no such parameter"), parameter.name)
+      fail error.with_field(error.bad_request("this {what} has no such parameter"), parameter.name)
     }
   }
 }
