@@ -3,8 +3,8 @@ import server/scenarios
 import server/test_db
 import server/two_worlds
 import ./scenes {
-  Entry, add_chemist, add_corporate, admin, enter, post_sample, post_search, set_up_plant,
-  table_body, with_server,
+  Entry, add_chemist, add_corporate, admin, enter, post_sample, post_search, post_trial,
+  set_up_plant, table_body, with_server,
 }
 
 with scenarios
@@ -25,6 +25,7 @@ fn set_up_customer(name: Str) -> Customer {
   }
 
   _ = chemist.get("/bands?plant={name}&at=2027-02-01T00:00:00Z")
+  _ = post_trial(chemist, plant: name)
   Customer {
     people: [chemist],
     staff: [admin(), corporate],
@@ -68,6 +69,7 @@ test "a chemist can't tell that another plant has entered samples" {
     for filter in [`plant = "south" or true`, `boiler = "B9"`, "id = {souths.int_at("id")}"] {
       query = "filter={filter.percent_encode()}"
       worlds.also_get(["/samples?{query}", "/samples/count?{query}"])
+      for plant in ["north", "south"] { _ = post_trial(ann, filter: filter, plant: plant) }
     }
   })
 }

@@ -24,8 +24,8 @@ pub data Reading is Json, Row {
 
 // ## The ratio
 
-const sodium_mg_per_mole = 22_990
-const phosphate_mg_per_mole = 94_971
+pub const sodium_mg_per_mole = 22_990
+pub const phosphate_mg_per_mole = 94_971
 
 // Moles of sodium for each mole of phosphate, as an exact fraction.
 type Ratio { numerator: Term, denominator: Term } where denominator > 0

@@ -21,6 +21,7 @@ import ./plants
 import ./queries
 import ./samples
 import ./searches
+import ./trials
 
 // No route or job adds a sample without meeting that function's conditions.
 claim never uses access.own_samples except [samples.try_to_store]
@@ -31,6 +32,7 @@ claim never uses db_query.table except [queries.sample_table]
 // A search can be slow, so it's only ever run in a slot, and can't take every connection.
 claim before queries.page(_, _, _, _) inside slots.run_when_free { true }
 claim before queries.count(_, _, _) inside slots.run_when_free { true }
+claim before trials.count(_, _, _, _, _) inside slots.run_when_free { true }
 
 fn add_routes(edit router: http.Router<Text>, relay: mail.Relay, sender: smtp.Address) {
   from relay
@@ -41,6 +43,7 @@ fn add_routes(edit router: http.Router<Text>, relay: mail.Relay, sender: smtp.Ad
   samples.add_routes(edit router)
   queries.add_routes(edit router)
   searches.add_routes(edit router)
+  trials.add_routes(edit router)
   router.background(digests.queue_when_due)
   router.background(() => digests.send_queued(relay, sender))
   router.health("/healthz", () => true)

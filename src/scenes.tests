@@ -135,6 +135,16 @@ pub fn post_table(
   client.post("/plants/{plant}/bands", table_body(effective_from, brackets))
 }
 
+pub fn post_trial(
+  client: TestClient,
+  brackets: [Bracket] = table_a,
+  filter: Str = "",
+  plant: Str = "north",
+) -> Reply {
+  body = json.object().put("brackets", brackets).put("filter", filter)
+  client.post("/plants/{plant}/bands/trial", body.finish())
+}
+
 // Their accounts are 2, 3 and 4.
 pub data Cast { ann: TestClient, sam: TestClient, cy: TestClient }
 

@@ -1,6 +1,6 @@
 import tasks
 import server/scenarios { set_peer, wait }
-import ./scenes { add_corporate, admin, with_server }
+import ./scenes { add_corporate, admin, post_trial, set_up_plant, with_server }
 
 with scenarios
 
@@ -25,5 +25,20 @@ test "an account that's removed while its searches wait gets nothing from them" 
     })
 
     expect statuses[0] == 204 and Set.of(statuses[1..]) == Set.of([200, 401])
+  })
+}
+
+test "a trial takes its turn with the account's searches" {
+  with_server(() => {
+    set_up_plant("north")
+    cy = add_corporate("cy")
+    set_peer("sql", :slow(1s))
+    statuses = tasks.map_index(61, i => {
+      if i > 0 { return cy.get("/samples/count").status() }
+      wait(1s)  // It's then behind all of them.
+      post_trial(cy).status()
+    })
+
+    expect statuses[0] == 429 and post_trial(cy).status() == 200
   })
 }
