@@ -3,7 +3,7 @@ import server/scenarios
 import server/test_db
 import server/two_worlds
 import ./scenes {
-  Entry, add_chemist, add_corporate, admin, enter, post_sample, post_search, post_trial,
+  Entry, add_chemist, add_corporate, admin, enter, post_sample, post_search, post_table, post_trial,
   set_up_plant, table_body, with_server,
 }
 
@@ -70,6 +70,22 @@ test "a chemist can't tell that another plant has entered samples" {
       query = "filter={filter.percent_encode()}"
       worlds.also_get(["/samples?{query}", "/samples/count?{query}"])
       for plant in ["north", "south"] { _ = post_trial(ann, filter: filter, plant: plant) }
+    }
+  })
+}
+
+test "a chemist can't tell that another plant has a table of bands" {
+  set_time_limit(5m)
+  two_worlds.run(with_server, worlds => {
+    for plant in ["north", "south"] { set_up_plant(plant) }
+    (sam, cy) = (add_chemist("sam", "south"), add_corporate("cy"))
+    norths =
+      worlds.secretly(owner: cy, outsiders: [sam], () => post_table(cy, "2026-03-01T00:00:00Z"))
+    _ = enter(sam)
+    _ = sam.delete("/plants/north/bands/{norths.int_at("id")}")
+    for plant in ["north", "south"] {
+      _ = post_trial(sam, plant: plant)
+      worlds.also_get(["/bands?plant={plant}", "/plants/{plant}/bands"])
     }
   })
 }

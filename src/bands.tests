@@ -1,8 +1,9 @@
+import tasks
 import server/scenarios {
-  Reply, TestClient, anonymous, checkpoint, kill, last_as_reply, move_clock, start, wait,
+  Reply, TestClient, anonymous, checkpoint, kill, last_as_reply, move_clock, set_peer, start, wait,
 }
 import server/test_db
-import ./chemistry { bracket, stand_ins }
+import ./chemistry { Bracket, Hundredths, bracket, stand_ins }
 import ./scenes {
   Cast, Entry, sample_w, add_corporate, admin, enter, ids_on_all_pages, post_sample, post_table,
   sample_h, table_a, table_b, table_body, with_server, with_two_plants,
@@ -270,5 +271,141 @@ test "the brackets aren't shown for another plant, or with a parameter that's wr
       refused = cy.get("/bands?{query}")
       expect refused.status() == 400 and refused.text_at("field") == field
     }
+  })
+}
+
+// ## At the same time
+
+// Each statement takes 10 ms, and the two calls start up to 100 ms apart, in either order. So the
+// test runs once for each way that they can overlap.
+fn overlapping(first: concurrent fn() -> Reply, second: concurrent fn() -> Reply) -> List<Reply> {
+  delay = 10ms * each(0..=20)
+  set_peer("sql", :slow(10ms))
+  tasks.map_index(2, i => {
+    wait(if i == 0 { 100ms } else { delay })
+    if i == 0 { first() } else { second() }
+  })
+}
+
+test "a table that's set as a sample is entered either judges it or is refused" {
+  set_time_limit(120s)
+  with_two_plants(cast => {
+    Cast { ann, cy, .. } = cast
+    replies = overlapping(() => post_table(cy, march), () => post_sample(ann, sample_h(april)))
+    if replies[0].status() == 201 {
+      expect judged(replies[1]) == ("within", replies[0].int_at("id")) and stored_count() == 1
+    } else {
+      expect_in_the_way(replies[0], "2026-04-01T00:00:00.000Z")
+      expect judged(replies[1]) == ("high", 0) and stored_count() == 0
+    }
+  })
+}
+
+test "a table that's removed as a sample is entered either doesn't judge it or stays" {
+  set_time_limit(120s)
+  with_two_plants(cast => {
+    Cast { ann, cy, .. } = cast
+    a = post_table(cy, march).int_at("id")
+    replies = overlapping(
+      () => cy.delete("/plants/north/bands/{a}"),
+      () => post_sample(ann, sample_h(april)),
+    )
+
+    if replies[0].status() == 204 {
+      expect judged(replies[1]) == ("high", 0) and stored_count() == 0
+    } else {
+      expect replies[0].status() == 409 and replies[0].text_at("code") == "table_in_use"
+      expect judged(replies[1]) == ("within", a) and stored_count() == 1
+    }
+  })
+}
+
+test "of two tables that are set at once with the same start, one is refused" {
+  set_time_limit(120s)
+  with_two_plants(cast => {
+    replies = overlapping(() => post_table(cast.cy, march), () => post_table(admin(), march))
+    expect replies.map(reply => reply.status()).sorted() == [201, 409] and stored_count() == 1
+    expect replies.any(reply => reply.contains("start_taken"))
+  })
+}
+
+// ## Against a model
+
+type Site = north | south
+type Day = Int where 1 <= it <= 5
+data Spot { plant: Site, day: Day }
+type Step = set_from(Spot) | remove_from(Spot) | enter_on(Spot)
+type Steps = List<Step> where it.size <= 30
+
+fn Spot.midnight(self) -> Text { "2026-03-0{@day}T00:00:00.000Z" }
+
+// No two spots have the same pH limit, so a sample's shows which table it came from.
+fn Spot.brackets(self) -> List<Bracket> {
+  [bracket(0, 2.00, 3.00, 8.00, Hundredths.units(1_100 + 10 * Int(@plant) + @day))]
+}
+
+// The tables' ids by their starts, and each sample with the id of the table that judged it.
+type Model { tables: Map<Spot, Int> = Map(), samples: List<(Spot, Int)> = [] }
+
+fn Model.start_in_force(self, at: Spot) -> Spot? {
+  @tables.keys().filter(it => it.plant == at.plant and it.day <= at.day).max_by(it => it.day)
+}
+
+fn Model.set_from(edit self, cy: TestClient, spot: Spot) {
+  reply = post_table(cy, spot.midnight(), spot.brackets(), spot.plant.name)
+  if @tables.has(spot) {
+    expect reply.status() == 409 and reply.text_at("code") == "start_taken"
+    return
+  }
+
+  var with_it = copy self
+  with_it.tables[spot] = 0
+  under_it = @samples.map(it => it.0).filter(it => with_it.start_in_force(it) == some(spot))
+  match under_it.max_by(it => it.day) {
+    some(latest) => expect_in_the_way(reply, latest.midnight())
+    none => @tables[spot] = reply.int_at("id")
+  }
+}
+
+fn Model.remove_from(edit self, cy: TestClient, spot: Spot) {
+  id = @tables.get(spot) else return
+  has_judged = @samples.any(it => it.1 == id)
+  expect cy.delete("/plants/{spot.plant.name}/bands/{id}").status()
+    == if has_judged { 409 } else { 204 }
+  if not has_judged { _ = @tables.swap_remove(spot) }
+}
+
+fn Model.table_for(self, spot: Spot) -> Int {
+  from = @start_in_force(spot) else return 0
+  @tables.get(from) else panic("that's one of its keys")
+}
+
+fn Model.enter_on(edit self, chemist: TestClient, spot: Spot) {
+  brackets = if @start_in_force(spot) is some(from) { from.brackets() } else { copy stand_ins }
+  expect chemist.get("/bands?at={spot.midnight()}").body == json.encode(brackets)
+  sample = post_sample(chemist, Entry { taken_at: spot.midnight(), pressure_kpa: 0 })
+  expect sample.int_at("band_table") == @table_for(spot)
+  expect sample.json_at("ph_max") == "{brackets[0].band.ph_max}"
+  @samples.push((spot, @table_for(spot)))
+}
+
+test "in any order of sets, removals and entries, each sample's table stays in force for it" (
+  steps: Steps,
+) {
+  set_time_limit(120s)
+  with_two_plants(cast => {
+    var model = Model {}
+    for step in steps {
+      match step {
+        :set_from(spot) => model.set_from(cast.cy, spot)
+        :remove_from(spot) => model.remove_from(cast.cy, spot)
+        :enter_on(spot) =>
+          model.enter_on(if spot.plant is :north { cast.ann } else { cast.sam }, spot)
+      }
+
+      expect model.samples.all(((spot, id)) => model.table_for(spot) == id)
+    }
+
+    expect stored_count() == model.tables.size
   })
 }
