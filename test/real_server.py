@@ -1,7 +1,8 @@
 #!/usr/bin/env python3
 """Runs the built server. Chemists enter samples at the same time, and every answer is compared with
-one that's worked out here in exact fractions. Then it sends the largest and oddest requests, and
-sees that entering a sample stays quick when the table is huge."""
+one that's worked out here in exact fractions. Then it sends the largest and oddest requests, sets
+and removes tables of bands as samples are entered, and sees that entering a sample stays quick when
+the table is huge."""
 import contextlib, json, os, random, subprocess, time, urllib.error, urllib.parse, urllib.request
 from concurrent.futures import ThreadPoolExecutor
 from fractions import Fraction
@@ -12,10 +13,11 @@ SODIUM, PHOSPHATE = Fraction("22.990"), Fraction("94.971")
 opener = urllib.request.build_opener(urllib.request.ProxyHandler({}))
 
 
-def call(token, path, body=None, status=200, **query):
+def call(token, path, body=None, status=200, method=None, **query):
     request = urllib.request.Request(
         os.environ["URL"] + path + "?" + urllib.parse.urlencode(query),
-        data=None if body is None else json.dumps(body).encode(),
+        data=None if body is None else json.dumps(body, default=float).encode(),
+        method=method,
         headers={"authorization": "Bearer " + token, "content-type": "application/json"},
     )
     try:
@@ -23,6 +25,10 @@ def call(token, path, body=None, status=200, **query):
     except urllib.error.HTTPError as refusal:
         reply = refusal
     text = reply.read()
+    if isinstance(status, dict):  # Each status that a race can end in, with its code.
+        answer = json.loads(text or "{}", parse_float=Fraction)
+        assert (reply.status, answer.get("code")) in status.items(), (path, reply.status, text)
+        return answer
     assert reply.status == status, (path, str(query)[:200], reply.status, text[:300])
     return json.loads(text, parse_float=Fraction)
 
@@ -61,12 +67,17 @@ def level(value, lowest, highest):
     return "low" if value < lowest else "high" if value > highest else "within"
 
 
-def check_verdict(entry, reply, brackets):
+def judge(entry, brackets):
     band = [each["band"] for each in brackets if each["from_kpa"] <= entry["pressure_kpa"]][-1]
     ratio = (entry["sodium_ug_l"] / SODIUM) / (entry["phosphate_ug_l"] / PHOSPHATE)
     ph = Fraction(str(entry["ph"]))
     is_inside = band["ratio_min"] <= ratio <= band["ratio_max"] and band["ph_min"] <= ph <= band["ph_max"]
-    assert reply["out_of_band"] == (not is_inside), (entry, reply)
+    return band, ratio, ph, not is_inside
+
+
+def check_verdict(entry, reply, brackets):
+    band, ratio, ph, is_flagged = judge(entry, brackets)
+    assert reply["out_of_band"] == is_flagged, (entry, reply)
     assert reply["ratio"] == Fraction(int(ratio * 1000 + Fraction(1, 2)), 1000), (entry, reply)
     assert reply["ratio_level"] == level(ratio, band["ratio_min"], band["ratio_max"]), (entry, reply)
     assert reply["ph_level"] == level(ph, band["ph_min"], band["ph_max"]), (entry, reply)
@@ -111,6 +122,68 @@ def check_largest_requests(token, total):
     call(token, "/searches", {"name": "Too large", "filter": " " * 70_000}, 413)
 
 
+def largest_brackets(rng):
+    """Twenty brackets, whose bands slide about as they narrow."""
+
+    def limits(name, lowest, highest, width):
+        low = rng.randint(lowest, highest - width)
+        return {name + "_min": Fraction(low, 100), name + "_max": Fraction(low + width, 100)}
+
+    return [
+        {"from_kpa": 1_000 * n, "band": limits("ratio", 220, 300, 60 - n) | limits("ph", 900, 1050, 99 - n)}
+        for n in range(20)
+    ]
+
+
+def check_trial(token, plant, samples):
+    brackets = largest_brackets(random.Random(plant))
+    flags = [(each["out_of_band"], judge(each, brackets)[3]) for each in samples if each["plant"] == plant]
+    expected = {
+        "samples": len(flags),
+        "newly_flagged": flags.count((False, True)),
+        "newly_cleared": flags.count((True, False)),
+    }
+    longest_filter = " and ".join(f"id > {n}" for n in range(-490, 0)).ljust(60_000)
+    for filter in ["", longest_filter]:
+        assert call(token, f"/plants/{plant}/bands/trial", {"brackets": brackets, "filter": filter}) == expected
+
+
+def check_racing_tables(corporate, chemist, plant):
+    """Each hour gets a table and then loses it, if it can, while its samples are being entered."""
+    path, brackets = f"/plants/{plant}/bands", largest_brackets(random.Random(0))
+    stand_ins = call(corporate, "/bands")
+
+    def set_and_remove(start, rng):
+        time.sleep(rng.random() / 200)
+        table = {"effective_from": start, "reason": "é" * 100, "brackets": largest_brackets(rng)}
+        added = call(corporate, path, table, {201: None, 409: "samples_in_the_way"})
+        if "id" in added and rng.random() < 0.7:
+            call(corporate, f"{path}/{added['id']}", None, {204: None, 409: "table_in_use"}, "DELETE")
+
+    def enter(taken_at, rng):
+        time.sleep(rng.random() / 70)
+        entry = near_a_limit(rng, brackets) | {"taken_at": taken_at}
+        return entry, call(chemist, "/samples", entry, 201)
+
+    entered = []
+    with ThreadPoolExecutor(3) as pool:
+        for n in range(240):
+            hour = f"2021-01-{1 + n // 24:02}T{n % 24:02}:00:00Z"
+            calls = [set_and_remove, enter, enter]
+            racing = [pool.submit(each, hour, random.Random(3 * n + at)) for at, each in enumerate(calls)]
+            entered += [each.result() for each in racing][1:]
+
+    tables, after = [{"id": 0, "effective_from": "", "brackets": stand_ins}], ""
+    while after is not None:
+        page = call(chemist, path, after=after)
+        tables += page["items"]
+        after = page.get("next")
+    for entry, reply in entered:
+        in_force = [each for each in tables if each["effective_from"] <= reply["taken_at"]][-1]
+        assert reply["band_table"] == in_force["id"], (reply, in_force)
+        check_verdict(entry, reply, in_force["brackets"])
+
+
 def check_server():
     wait_until_up()
     chemists = {}
@@ -139,16 +212,18 @@ def check_server():
     check_list(corporate, samples, "")
     for plant, token in chemists.items():
         check_list(token, [each for each in flagged if each["plant"] == plant], "out_of_band")
+        check_trial(token, plant, samples)
     check_largest_requests(corporate, len(samples))
+    check_racing_tables(corporate, chemists[PLANTS[0]], PLANTS[0])
 
 
-def check_entry_is_quick():
+def check_entry_is_quick(taken_at):
     wait_until_up()
     token = add_account(name="Di", role="chemist", plant=PLANTS[0], email="a@example.com")
     brackets, rng, times = call(token, "/bands"), random.Random(0), []
     for _ in range(21):
         began = time.monotonic()
-        call(token, "/samples", near_a_limit(rng, brackets), 201)
+        call(token, "/samples", near_a_limit(rng, brackets) | {"taken_at": taken_at}, 201)
         times.append(time.monotonic() - began)
     assert sorted(times)[10] < 0.05, times
 
@@ -175,4 +250,5 @@ def server_on(database_url):
 with server_on(os.environ["DATABASE_URL"]):
     check_server()
 with server_on(as_if_tables_were_huge(os.environ["DATABASE_URL"])):
-    check_entry_is_quick()
+    check_entry_is_quick("2020-01-01T08:00:00Z")  # under the stand-ins
+    check_entry_is_quick("2022-01-01T08:00:00Z")  # under one of the plant's tables
