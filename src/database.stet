@@ -223,6 +223,7 @@ pub Migrations is db.Schema {
     db_rules.on_update("band_table_is_final", "sample", "new.band_table = old.band_table"),
     // The `case` is `chemistry.stand_ins` again, and a test fails if the two differ. As one of
     // db_rules', this would have a plant's samples commit one at a time, at a quarter of the speed.
+    // It raises their error code, which the server takes for a broken rule.
     db.step(
       "band_is_the_one_in_force",
       """
@@ -245,7 +246,7 @@ pub Migrations is db.Schema {
                 when new.pressure_kpa >= 6000 then array[0, 2.30, 2.90, 9.10, 10.20]
                 when new.pressure_kpa >= 0 then array[0, 2.20, 3.00, 9.00, 10.50]
               end)
-          then raise check_violation using constraint = tg_name;
+          then raise sqlstate '23R01' using constraint = tg_name;
           end if;
           return null;
         end $$;
@@ -270,7 +271,7 @@ pub Migrations is db.Schema {
           if (select max(taken_at) from sample
             where plant = changed.plant and taken_at >= changed.effective_from
               and taken_at < coalesce(next_start, 'infinity')) is not null
-          then raise check_violation using constraint = tg_name;
+          then raise sqlstate '23R01' using constraint = tg_name;
           end if;
           return null;
         end $$;

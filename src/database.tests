@@ -1,4 +1,5 @@
 // What the database refuses by itself. No route sends such a statement, so these send their own.
+import error
 import json
 import sql
 import server/scenarios
@@ -186,5 +187,17 @@ test "the database refuses to edit a table, or to change which one a sample is u
     expect breaks("no_sample_changes_table", "delete from band_table where id = 1")
     expect breaks("no_sample_changes_table", "delete from band_table")
     expect refusal("delete from band_table where id <> 1") is none
+  })
+}
+
+// An older build that's still serving would send this. A 400 would tell its client not to retry.
+test "a sample with the wrong band is refused as the server's fault, and not the client's" {
+  with_a_sample(() => {
+    with db.Pool = db.new_pool(), db.Db = test_db.of_scene() {
+      expect db.transaction(tx => tx.execute(insert_copy(`{"band_table":1}`))) fails error.Error {
+        status: 500,
+        ..,
+      }
+    }
   })
 }
