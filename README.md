@@ -2,7 +2,7 @@
 
 An HTTP service on Postgres that stores boiler water tests for many plants. It flags each sample whose sodium-to-phosphate ratio or pH is outside the band for its drum pressure, answers filtered and sorted queries, and mails each plant's chemists the previous day's flagged samples.
 
-**The bands are stand-ins,** since SPEC.md gives none. Have a chemist confirm or replace `brackets` in src/chemistry.stet before real use. A change also needs a migration that replaces the rule `band_matches_pressure` in src/database.stet. NOTES.md has the other rules and limits.
+Each plant has its own tables of bands. **Until its first one starts, these stand-ins apply,** and they aren't from a standard, so [set a table](#setting-a-plants-bands) before real use. NOTES.md has the other rules and limits.
 
 | Drum pressure, kPa gauge | Na:PO4 molar ratio | pH |
 |-|-|-|
@@ -43,6 +43,28 @@ Add a plant and its chemist, enter a sample, and look for upsets:
     as $ANN /searches --json '{"name":"B1 upsets","filter":"out_of_band and boiler = \"B1\""}'
     as $ANN /searches/1/count
 
+## Setting a plant's bands
+
+Try the brackets on the plant's stored samples, and then set them, as corporate staff or the admin:
+
+    BRACKETS='[
+      {"from_kpa":0,"band":{"ratio_min":2.60,"ratio_max":3.00,"ph_min":9.80,"ph_max":10.60}},
+      {"from_kpa":11000,"band":{"ratio_min":2.70,"ratio_max":3.00,"ph_min":9.20,"ph_max":9.80}}]'
+    as $ADMIN_TOKEN /plants/north/bands/trial --json '{"brackets":'"$BRACKETS"'}'
+    as $ADMIN_TOKEN /plants/north/bands --json '{"effective_from":"2026-04-01T00:00:00-05:00",
+      "reason":"New treatment","brackets":'"$BRACKETS"'}'
+    as $ANN /bands
+
+A table has 1 to 20 brackets. The first is from 0 kPa, and each later one is from a higher pressure. Ratio limits are above 0 and at most 3.00, and pH limits are above 7.00 and at most 14.00, with up to two decimal places. Each minimum is below its maximum. A band may slide, but neither range may be wider than in the bracket before.
+
+A table is in force from its `effective_from`, which may be in the future, until the plant's next one starts. A sample is judged by the table in force when it was taken, and is never judged again. So load a plant's old limits before its old records. A table can't be edited, and these get 409:
+
+| `code` | |
+|-|-|
+| `start_taken` | Setting a table that starts when another of the plant's does |
+| `samples_in_the_way` | Setting one that would be in force for a stored sample. The reply has the latest one's `taken_at` |
+| `table_in_use` | Removing one that has judged a sample |
+
 ## The API
 
 | Route | Who | |
@@ -53,18 +75,24 @@ Add a plant and its chemist, enter a sample, and look for upsets:
 | `POST /accounts/:id/token` | admin | A new token, which ends the last one |
 | `POST /samples` | chemist | Adds a sample to their plant. Send an `idempotency-key` header to make a retry safe |
 | `GET /samples`, `GET /samples/count` | any account | These take `filter`, `sort`, `limit` and `after` |
-| `GET /samples/:id`, `GET /plants`, `GET /bands` | any account | |
+| `GET /samples/:id`, `GET /plants` | any account | |
+| `POST /plants/:id/bands` | corporate, admin | `effective_from`, `reason` and `brackets`. The reply adds `id`, `set_by` and `set_at` |
+| `DELETE /plants/:id/bands/:table` | corporate, admin | |
+| `GET /plants/:id/bands` | any account | The plant's tables, earliest start first |
+| `POST /plants/:id/bands/trial` | any account | `brackets` and an optional `filter`. Counts the plant's `samples` that match, and how many would be `newly_flagged` and `newly_cleared` |
+| `GET /bands` | any account | The brackets in force. It takes only `plant` and `at`, which default to a chemist's own plant and now. Anyone else who names no plant gets the stand-ins |
 | `POST /searches`, `GET /searches`, `DELETE /searches/:id` | any account | Their own saved searches, each with a `name`, a `filter` and an optional `sort` |
 | `GET /searches/:id/samples`, `GET /searches/:id/count` | its owner | Runs a saved search. These take `limit` and `after` |
 | `GET /healthz` | anyone | |
 
-A chemist sees their own plant. Corporate staff and the admin see every plant. A list has `items` and, unless it's the last page, a `next` to send back as `after`. `limit` makes a page shorter. A search with any other parameter gets a 400 that names it. A count ignores `sort`, `limit` and `after` where it takes them, so it can be given a list's query. Searches take turns, and one that has waited 20 seconds gets 429.
+A chemist sees their own plant. Corporate staff and the admin see every plant. A list has `items` and, unless it's the last page, a `next` to send back as `after`. `limit` makes a page shorter. A search with any other parameter gets a 400 that names it. A count ignores `sort`, `limit` and `after` where it takes them, so it can be given a list's query. Searches and trials take turns, and one that has waited 20 seconds gets 429.
 
 A filter has `=`, `!=`, `<`, `<=`, `>`, `>=`, `in (…)`, `contains`, `and`, `or`, `not` and parentheses, as in `plant = "north" and (ph < 9 or ratio_level = "high")`. A sort order is a list of fields, with a minus for descending, and is `-taken_at` by default. Both can use these fields:
 
 - `id`, `plant`, `boiler`, `taken_at`, `date` (at the plant) and `entered_by`
 - `sodium_ug_l`, `phosphate_ug_l`, `ph` and `pressure_kpa`
 - `ratio_min`, `ratio_max`, `ph_min` and `ph_max`, which are the sample's band
+- `band_table`, which is the id of the table that judged it, or 0 for the stand-ins
 - `out_of_band`, and `ratio_level` and `ph_level`, which are `low`, `within` or `high`. With no phosphate, `ratio_level` is `undefined` and `ratio` is null
 
 A boiler's name matches only as it was typed, including its case and how its accents were typed. So `é` as one character doesn't match `e` followed by a separate accent, though they look alike.
@@ -79,24 +107,28 @@ The mail goes out at 06:00 by the plant's clocks, if there's anything to report.
 
 ### Proved
 
-Of judging (src/chemistry.stet), for every reading that the service accepts:
+Of judging (src/chemistry.stet), for every reading and all brackets that the service accepts:
 
 - It's flagged exactly when its exact ratio or its pH is outside its band, or it has no phosphate. Its levels say which way.
 - Its band is that of the bracket that its pressure is in, and on a boundary it's the higher bracket's. Every pressure has a bracket.
-- More pressure never widens the band, and water that's flagged at one pressure is flagged at every higher one.
+- More pressure never makes either range wider. Under the stand-ins, water that's flagged at one pressure is also flagged at every higher one.
 - A ratio over 3, or a pH of 7 or less, is always flagged.
 - The ratio that's shown is the nearest thousandth, with a half rounded up.
 - Judging never overflows or panics.
+- Brackets that have been read are accepted, unchanged, exactly when they start at 0 and rise, each minimum is below its maximum, and no range is wider than the one before. Refusing a limit or a number of brackets that's out of range, as the request is read, is only tested.
 
 Of storing and showing a sample (src/samples.stet):
 
 - The record that's handed to the database has the boiler, time and reading that were entered, the band, levels and flag that judging gives them, and the chemist's own plant and account. Its `date` is only tested.
-- Turning a record into a reply keeps its values, band, levels and flag, and doesn't judge it again. That each route and the mail show the stored record is only tested.
+- It's judged by the table that was looked up for its plant and its time, and has that table's id. If none was found, it's judged by the stand-ins, and has 0. That the lookup finds the right table is checked at run time.
+- Turning a record into a reply keeps its values, `band_table`, band, levels and flag, and doesn't judge it again. That each route and the mail show the stored record is only tested.
 
 Of keeping plants apart (src/access.stet, src/queries.stet and src/digests.stet):
 
 - A chemist is let in to just the plant of the account that was read for them, and anyone else to every plant.
 - A chemist's filters, pages and counts start from the rows of `samples_at` for that plant.
+- `visible_band_tables` gives a chemist the rows of `band_tables_at` for that plant, and refuses any other plant. That each route reads tables through it is only tested.
+- A chemist is never let in as `Corporate`, which setting or removing a table takes.
 - A mail goes to one address, which was read from the database. Its chemist and its samples are asked of the same plant.
 
 Of sending a chemist's copy of the mail (src/digests.stet):
@@ -110,19 +142,24 @@ Of sending a chemist's copy of the mail (src/digests.stet):
 The database refuses a write, from any route, job or other program, unless these hold (src/database.stet):
 
 - A sample's flag and both of its levels agree with its stored reading and band.
-- A new sample's band is the one for its pressure.
+- A new sample has the id of the table in force at its plant when it was taken, or else 0, and that table's or the stand-ins' band for its pressure.
+- A table is never edited, and isn't added or deleted if it's in force for a stored sample. This check and the last only cover writes that overlap if both are serializable, as all of the server's are.
+- No two of a plant's tables share a start.
 - A sample was entered by a chemist of its own plant.
 - A sample is never changed or deleted, apart from being put in a digest once. Whoever owns the tables can still truncate them or drop a rule.
 - No two samples have the same request hash. The server makes that from the chemist, the idempotency key and the values, which is only tested. Samples that an earlier build stored have none.
 
-On every call, the server checks that each sample that it shows to a chemist, or counts for one, is of their plant. If one isn't, the request fails. It's proved that those checks let no other plant's sample into a page, a count or a single sample's reply, provided that the database reports each row's plant truly.
+On every call, the server checks that each sample that it shows to a chemist, or counts for one, is of their plant. If one isn't, the request fails. It's proved that those checks let no other plant's sample into a page, a count, a trial or a single sample's reply, provided that the database reports each row's plant truly.
 
 ### Only tested
 
-- That a chemist can't tell whether another plant has entered samples, by an id, a count, a cursor or a refusal. One test plays a scene with and without those samples, and compares every reply. Another tries every route on another plant's data. Neither looks at how long a reply takes. The ids of accounts and of saved searches are each one series, so their gaps do show how many of those were added.
+- That a chemist can't tell whether another plant has entered samples, by an id, a count, a cursor or a refusal. One test plays a scene with and without those samples, and compares every reply. Another tries every route on another plant's data. Neither looks at how long a reply takes. The ids of accounts, of saved searches and of tables of bands are each one series, so their gaps do show how many of those were added.
 - That valid samples are accepted and read back as they were entered, and that one keeps its band and flag once the brackets differ.
-- That the database's copy of the brackets is the same as the code's, and that each of its rules refuses a bad write.
-- That slow searches don't hold up new samples, and that one account's don't hold up another's. It's proved only that each page or count waits for a turn.
+- That a chemist can't see another plant's bands, by the same two kinds of test.
+- Setting, listing and removing tables, and which brackets `GET /bands` gives. One test compares them with a model, and others set or remove a table as a sample is being entered.
+- A trial's counts. The database works them out, and tests compare them with the proved judging and with exact fractions.
+- That the database's copy of the stand-ins is the same as the code's, and that each of its rules refuses a bad write.
+- That slow searches don't hold up new samples, and that one account's don't hold up another's. It's proved only that each page, count or trial waits for a turn.
 - That a search with an unknown parameter or level is refused.
 - Sign-in, filters, sorting, paging, the totals that counts give, saved searches and retries.
 - The daily mail: which samples it has, whom it reaches and when, including through crashes, outages, refusals and a change of chemists. One test compares it with a model, on generated runs of days. It's tested against a fake relay, and not a real one.
