@@ -7,7 +7,8 @@ None.
 ## Rules that must always hold
 
 1. My sample is flagged exactly when its ratio or its pH is outside its band.
-2. The ratio that's judged is the exact fraction. Rounding only changes what I'm shown.
+2. The ratio that's judged, filtered by or sorted by is the exact fraction. Rounding only changes
+   what I'm shown.
 3. My sample's band is that of the bracket its drum pressure is in, and on a boundary it's the
    higher bracket's. Under any accepted table, more pressure never gives a wider band, and a ratio
    over 3 or a pH of 7 or less is flagged.
@@ -23,6 +24,9 @@ None.
 8. My sample's band comes from the table in force at my plant when it was taken, and never changes,
    even if a table is being set or removed as I enter it.
 9. As a chemist, I can't change any bands, or see another plant's.
+10. When I page through a search by ratio, I get each matching sample once, in order, and as many as
+    its count says.
+11. A sample that an earlier build stored is found and sorted by its ratio just like a new one.
 
 ## Other rules
 
@@ -66,6 +70,10 @@ None.
 - A search that compares a level wrongly can't be saved. One that an earlier build saved gets 400
   when it's run, and can still be listed and deleted. An unknown plant or boiler just matches
   nothing.
+- A number that's compared with `ratio` isn't rounded either, however many places it has. A numeric
+  field is any that a sample's reply shows as a number, including the ids and `ratio` itself.
+- A filter that misuses both `ratio` and a level, as `ratio > ratio_level` does, gets the 400 for
+  `ratio`. One that can't be read at all, such as `ratio > null`, gets the 400 that says why.
 - Samples that a sort order leaves tied go by id, in the direction of its last field.
 - A page has up to 200 samples, or 100 of anything else.
 - Each copy of the server runs eight pages, counts or trials of samples at once, and four for one
