@@ -12,6 +12,7 @@ import server/row
 import server/verbs { Verbs }
 import ./access { Samples, Viewer }
 import ./level_filters
+import ./ratio_filters
 import ./samples { Sample, SampleView }
 import ./turns
 
@@ -62,6 +63,7 @@ const newest_first: Str = "-taken_at"
 // Fails with a 400 that says what's wrong with the filter or the sort order. Either may be blank.
 pub fn build(viewer: Viewer, filter: Str, sort: Str = "") -> Query {
   parsed = if filter.is_blank() { filters.everything() } else { filters.parse(filter) }
+  ratio_filters.check(parsed)
   level_filters.check(parsed)
   db_query.build(
     "samples",

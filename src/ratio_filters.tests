@@ -1,0 +1,46 @@
+import server/scenarios { Reply }
+import ./scenes { post_search, post_trial, with_two_plants }
+
+with scenarios
+
+fn expect_refused(reply: Reply) {
+  expect reply.status() == 400 and reply.text_at("field") == "ratio"
+  expect reply.text_at("error").starts_with("ratio: ")
+  expect reply.text_at("error").contains("<, <=, > or >=")
+}
+
+test "any other use of the ratio is refused in a list, a count or a trial, and isn't saved" {
+  with_two_plants(cast => {
+    for filter in [
+      "ratio = 2.5",
+      "ratio != 2.5",
+      "ratio in (2.5)",
+      `ratio > "high"`,
+      "ratio not in ()",
+      "2.5 = ratio",
+      "ratio_max != ratio",
+      "ratio",
+      "ratio = null",
+      "ratio != null",
+      "ratio contains 2",
+      `ratio like "2.%"`,
+      "boiler starts_with ratio",
+      "ratio < true",
+      "2026-03-10 <= ratio",
+      "ratio > colour",
+      "ratio > ratio_level",
+      "ratio > plant.ph",
+      "ratio.any()",
+      "ratio > 2 and (true or not (ph > 0 and ratio = 3))",
+    ] {
+      for path in ["/samples", "/samples/count"] {
+        expect_refused(cast.ann.get("{path}?filter={filter.percent_encode()}"))
+      }
+
+      expect_refused(post_trial(cast.ann, filter: filter))
+      expect_refused(post_search(cast.ann, "Bad", filter))
+    }
+
+    expect cast.ann.get("/searches").int_at("items.size") == 0
+  })
+}
