@@ -1,6 +1,7 @@
 // Filters, sorts, pages and counts the samples that a caller may see.
+import decimal { Unbounded }
 import error
-import filters
+import filters { Value }
 import json { Json }
 import sql { Row }
 import url
@@ -11,8 +12,10 @@ import server/owned
 import server/row
 import server/verbs { Verbs }
 import ./access { Samples, Viewer }
+import ./chemistry { phosphate_mg_per_mole, sodium_mg_per_mole }
 import ./level_filters
 import ./ratio_filters
+import ./ratio_keys
 import ./samples { Sample, SampleView }
 import ./turns
 
@@ -23,17 +26,37 @@ pub fn add_routes(edit router: http.Router<Text>) {
   })
 }
 
-// The ratio isn't a field, since a filter on the rounded one could disagree with the flag. Clients
-// use `ratio_level`.
+data Searched is Row { sample: Sample, ratio: Text? }
+
+// The ratio isn't stored, so it's the same for a sample of any age, and a query that doesn't use it
+// doesn't work it out. This is its key, as in ratio_keys.stet. With `/` in place of `div`, Postgres
+// would choose how many places to keep, and equal ratios might not tie.
+fn with_ratios(rows: sql.Rows<Samples>) -> sql.Rows<Searched> {
+  """
+    select *, 1e-18 * div(
+      1e18 * (sodium_ug_l * {phosphate_mg_per_mole}),
+      nullif(phosphate_ug_l, 0) * {sodium_mg_per_mole}) as ratio
+    from {rows}
+    """
+}
+
+fn ratio_key(value: Value) -> Value {
+  match value {
+    :int(whole) => :decimal(ratio_keys.key_for(Unbounded.of_int(whole)))
+    :decimal(number) => :decimal(ratio_keys.key_for(number))
+    else => panic("ratio_filters.check refuses anything else")
+  }
+}
+
 fn sample_table(viewer: Viewer) -> db_query.Table {
-  claim before db_query.table<Samples>(rows, _, _, _, _) {
+  claim before db_query.table<Searched>(rows, _, _, _, _) {
     any access.visible_samples(asker) returned visible {
-      identical(asker, viewer) and identical(rows, visible)
+      identical(asker, viewer) and identical(rows, with_ratios(visible))
     }
   }
 
   db_query.table(
-    access.visible_samples(viewer),
+    with_ratios(access.visible_samples(viewer)),
     fields: [
       column("id", :int),
       column("plant", :text),
@@ -45,6 +68,7 @@ fn sample_table(viewer: Viewer) -> db_query.Table {
       column("phosphate_ug_l", :int),
       column("ph", :decimal),
       column("pressure_kpa", :int),
+      column<Searched>("ratio", :decimal).compared_by(column("ratio", :decimal), ratio_key),
       column("band_table", :int),
       column("ratio_min", :decimal),
       column("ratio_max", :decimal),
@@ -65,12 +89,14 @@ pub fn build(viewer: Viewer, filter: Str, sort: Str = "") -> Query {
   parsed = if filter.is_blank() { filters.everything() } else { filters.parse(filter) }
   ratio_filters.check(parsed)
   level_filters.check(parsed)
-  db_query.build(
-    "samples",
-    parsed,
-    filters.parse_sort(if sort.is_blank() { newest_first } else { sort }),
-    _ => sample_table(viewer),
-  )
+  var order = filters.parse_sort(if sort.is_blank() { newest_first } else { sort })
+
+  // Samples with no ratio come last in both directions.
+  for edit key in order {
+    key.null_is_smallest = key.descending and key.path == ["ratio"]
+  }
+
+  db_query.build("samples", parsed, order, _ => sample_table(viewer))
 }
 
 pub type Paging = owned.Wanted<200>

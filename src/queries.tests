@@ -1,10 +1,12 @@
 import tasks
 import server/scenarios { Reply, TestClient, checkpoint, served_routes, set_peer, wait }
 import server/test_db
+import ./chemistry { bracket }
+import ./database
 import ./label { Label }
 import ./scenes {
-  Entry, add_chemist, add_corporate, enter, ids_on_all_pages, post_sample, post_search,
-  set_up_plant, with_server,
+  Cast, Entry, add_chemist, add_corporate, admin, enter, ids_on_all_pages, post_sample, post_search,
+  post_trial, set_up_plant, with_database, with_server, with_token, with_two_plants,
 }
 
 with scenarios
@@ -93,7 +95,7 @@ test "someone else's cursor still shows a chemist only their own plant" {
 test "a bad filter, sort order or page is refused" {
   with_server(() => {
     cy = add_corporate("cy")
-    for filter in ["plant =", "colour = 1", `ph = "high"`, "ratio > 2.8", "true) or (true"] {
+    for filter in ["plant =", "colour = 1", `ph = "high"`, "ratio = 2.8", "true) or (true"] {
       for path in ["/samples", "/samples/count"] {
         expect cy.get("{path}?filter={filter.percent_encode()}").status() == 400
       }
@@ -378,5 +380,126 @@ test "one account's slow searches don't hold up another's" {
     People { north, south, .. } = two_plants()
     crowd = crowd_of([north], each(search_routes))
     expect_no_wait(crowd, () => { expect south.get("/samples/count").int_at("count") == 2 })
+  })
+}
+
+// ## Searching by ratio
+
+const tenth_of_march: Str = "2026-03-10T08:00:00Z"
+
+// S is south's, and the rest are north's. Their ratios' limits are 2.30 and 2.80.
+table Lettered | letter: Str | boiler: Str | sodium: Int | phosphate: Int {
+  high         | "H"         | "B1"        | 3_600       | 5_000
+  within       | "W"         | "B1"        | 3_100       | 5_000
+  low          | "L"         | "B2"        | 2_500       | 5_000
+  no_ratio     | "N"         | "B2"        | 3_000       | 0
+  doubled      | "D"         | "B2"        | 7_200       | 10_000
+  zero         | "Z"         | "B1"        | 0           | 5_000
+  souths       | "S"         | "B1"        | 3_800       | 5_000
+}
+
+fn enter_lettered(cast: Cast, samples: [Lettered]) {
+  for sample in samples {
+    wait(1s)
+    entry = Entry {
+      boiler: sample.boiler,
+      taken_at: tenth_of_march,
+      sodium_ug_l: sample.sodium,
+      phosphate_ug_l: sample.phosphate,
+    }
+
+    _ = enter(if sample is :souths { cast.sam } else { cast.ann }, entry)
+  }
+}
+
+// The samples on all of a list's pages. `path` has to have a query.
+fn letters_on(client: TestClient, path: Str, limit: Int) -> Text {
+  ids_on_all_pages(client, path, limit)
+    .map(id => {
+      shown = client.get("/samples/{id}")
+      amounts = (shown.int_at("sodium_ug_l"), shown.int_at("phosphate_ug_l"))
+      Lettered.all.first_where(each => (each.sodium, each.phosphate) == amounts)?.letter
+        else panic("nobody entered that sample")
+    })
+    .join("")
+}
+
+// This checks that the count agrees, and that pages of one have the same order as a single page.
+fn letters(client: TestClient, filter: Str = "", sort: Str = "id") -> Text {
+  query = "filter={filter.percent_encode()}&sort={sort}"
+  found = letters_on(client, "/samples?{query}", 200)
+  expect letters_on(client, "/samples?{query}", 1) == found
+  expect client.get("/samples/count?{query}").int_at("count") == found.size
+  found
+}
+
+fn expect_searches_by_ratio(cast: Cast) {
+  Cast { ann, sam, cy } = cast
+  expect letters(ann, "ratio > 2.9") == "HD"
+  expect letters(cy, "ratio > 2.9") == "HDS" and letters(sam, "ratio > 2.9") == "S"
+  expect letters(ann, "ratio >= 2.4 and ratio <= 2.7") == "W"
+  expect letters(ann, "2.2 > ratio") == "LZ" and letters(ann, "ratio < ratio_min") == "LZ"
+  expect letters(ann, "ratio >= 0") == "HWLDZ" and letters(ann, "not (ratio >= 0)") == "N"
+  expect letters(ann, `ratio_level = "undefined"`) == "N"
+
+  expect letters(ann, sort: "ratio") == "ZLWHDN" and letters(ann, sort: "-ratio") == "DHWLZN"
+  expect letters(cy, sort: "-ratio") == "SDHWLZN"
+  expect letters(ann, sort: "boiler,-ratio") == "HWZDLN"
+  expect letters(ann, sort: "-ratio,boiler") == "HDWLZN"
+}
+
+test "samples are filtered and sorted by ratio, and those with none come last" {
+  with_two_plants(cast => {
+    enter_lettered(cast, Lettered.all)
+    expect_searches_by_ratio(cast)
+  })
+}
+
+test "a saved search and a trial can use the ratio" {
+  with_two_plants(cast => {
+    enter_lettered(cast, Lettered.all)
+    path = "/searches/{post_search(cast.ann, "High", "ratio > 2.5", sort: "-ratio").int_at("id")}"
+    expect letters_on(cast.ann, "{path}/samples?", each(1, 200)) == "DHW"
+    expect cast.ann.get("{path}/count").int_at("count") == 3
+    expect post_trial(cast.ann, [bracket(0, 2.70, 3.00, 9.20, 9.80)], "ratio > 2.5").body
+      == `{"samples":3,"newly_flagged":1,"newly_cleared":2}`
+  })
+}
+
+test "samples from before the ratio could be searched are found and sorted like new ones" {
+  inserts: [sql.Sql; 3] = [
+    "insert into plant values ('north', 'North', 'UTC', '2027-03-02T06:00:00Z')",
+    """
+      insert into account (name, role, plant, email)
+      values ('ann', 'chemist', 'north', 'ann@example.com')
+      """,
+    """
+      insert into sample (
+        plant, taken_at, date, entered_by, ph, pressure_kpa, ratio_min, ratio_max, ph_min, ph_max,
+        ph_level, id, boiler, sodium_ug_l, phosphate_ug_l, ratio_level, out_of_band)
+      select 'north', '2026-03-10T08:00:00Z', '2026-03-10', 2, 9.40, 12000, 2.30, 2.80, 9.10, 9.90,
+        'within', *
+      from (values
+        (1773133200000417, 'B1', 3600, 5000, 'high', true),
+        (1773133201000082, 'B1', 3100, 5000, 'within', false),
+        (1773133202000935, 'B2', 2500, 5000, 'low', true),
+        (1773133203000260, 'B2', 3000, 0, 'undefined', true)) stored
+      """,
+  ]
+
+  with_database(database.Migrations.steps[..29], inserts, () => {
+    set_up_plant("south")
+    ann = with_token("ann", admin().post("/accounts/2/token", "").text_at("token"))
+    cast = Cast { ann, sam: add_chemist("sam", "south"), cy: add_corporate("cy") }
+    enter_lettered(cast, [:doubled, :zero, :souths])
+    expect_searches_by_ratio(cast)
+
+    reply = `{"id":1773133200000417,"plant":"north","boiler":"B1",`
+      + `"taken_at":"2026-03-10T08:00:00.000Z","date":"2026-03-10","entered_by":2,`
+      + `"sodium_ug_l":3600,"phosphate_ug_l":5000,"ph":9.40,"pressure_kpa":12000,"ratio":2.974,`
+      + `"band_table":0,"ratio_min":2.30,"ratio_max":2.80,"ph_min":9.10,"ph_max":9.90,`
+      + `"ratio_level":"high","ph_level":"within","out_of_band":true}`
+    expect ann.get("/samples/1773133200000417").body == reply
+    expect ann.get("/samples?sort=-ratio").json_at("items.1") == reply
   })
 }

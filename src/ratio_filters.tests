@@ -1,5 +1,6 @@
+import json
 import server/scenarios { Reply }
-import ./scenes { post_search, post_trial, with_two_plants }
+import ./scenes { post_sample, post_search, post_trial, with_two_plants }
 
 with scenarios
 
@@ -42,5 +43,23 @@ test "any other use of the ratio is refused in a list, a count or a trial, and i
     }
 
     expect cast.ann.get("/searches").int_at("items.size") == 0
+  })
+}
+
+// This finds the fields by itself, including any that's added later.
+test "the ratio can be compared with just those fields that a sample shows as numbers" {
+  with_two_plants(cast => {
+    shown = json.parse(post_sample(cast.ann).body)
+    ratio = shown.at("ratio").float()
+    for member in shown.root().entries() {
+      for filter in ["ratio < {member.name}", "{member.name} > ratio"] {
+        reply = cast.ann.get("/samples/count?filter={filter.percent_encode()}")
+        if member.value.as_float() is some(number) {
+          expect reply.int_at("count") == Int(ratio < number)
+        } else {
+          expect_refused(reply)
+        }
+      }
+    }
   })
 }

@@ -97,11 +97,11 @@ pub fn enter(chemist: TestClient, entry: Entry = Entry {}) -> Int {
   post_sample(chemist, entry).int_at("id")
 }
 
-// Follows a list to its end, two at a time, and returns the ids. `path` has to have a query.
-pub fn ids_on_all_pages(client: TestClient, path: Str) -> List<Int> {
+// Follows a list to its end, and returns the ids. `path` has to have a query.
+pub fn ids_on_all_pages(client: TestClient, path: Str, limit: Int = 2) -> List<Int> {
   var ids = List<Int>(), after = ""
   loop {
-    page = json.parse(client.get("{path}&limit=2&after={after}").body)
+    page = json.parse(client.get("{path}&limit={limit}&after={after}").body)
     for item in page.at("items").items() { ids.push(item.at("id").int()) }
     after = page.at("next").opt_text() else return ids
   }
