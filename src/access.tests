@@ -62,11 +62,21 @@ test "a chemist can't tell that another plant has entered samples" {
 
     _ = enter(ann.with_header("idempotency-key", "k"), Entry { ph: 10.5 })
     _ = ann.get("/samples/{souths.int_at("id")}")
-    for list in ["/samples?", "/samples?sort=-id&", "/searches/{search}/samples?"] {
+    for list in [
+      "/samples?",
+      "/samples?sort=-id&",
+      "/samples?sort=-ratio&",
+      "/searches/{search}/samples?",
+    ] {
       _ = ann.get("{list}limit=1&after={ann.get("{list}limit=1").text_at("next")}")
     }
 
-    for filter in [`plant = "south" or true`, `boiler = "B9"`, "id = {souths.int_at("id")}"] {
+    for filter in [
+      `plant = "south" or true`,
+      `boiler = "B9"`,
+      "ratio > 2",
+      "id = {souths.int_at("id")}",
+    ] {
       query = "filter={filter.percent_encode()}"
       worlds.also_get(["/samples?{query}", "/samples/count?{query}"])
       for plant in ["north", "south"] { _ = post_trial(ann, filter: filter, plant: plant) }

@@ -503,3 +503,133 @@ test "samples from before the ratio could be searched are found and sorted like 
     expect ann.get("/samples?sort=-ratio").json_at("items.1") == reply
   })
 }
+
+test "a search goes by the exact ratio, so it agrees with the flag and not with what's shown" {
+  with_two_plants(cast => {
+    // With a millimole of phosphate, the second of these is exactly 2.8. All are shown as 2.800.
+    [over, on, under] = [64_373, 64_372, 64_371].map(sodium_ug_l => {
+      enter(cast.ann, Entry { sodium_ug_l, phosphate_ug_l: 94_971 })
+    }) else panic("there are three")
+
+    for (filter, wanted) in [
+      (`ratio_level = "high"`, [over][..]),
+      ("ratio > ratio_max", [over][..]),
+      ("ratio > 2.8", [over][..]),
+      ("ratio >= 2.8", [on, over][..]),
+      ("ratio > 2.7{"9".repeat(60)}", [on, over][..]),
+      ("ratio < 2.8", [under][..]),
+      ("ratio <= ratio_max", [under, on][..]),
+      ("ratio < 2.8{"0".repeat(60)}1", [under, on][..]),
+    ] {
+      path = "/samples?sort=ratio&filter={filter.percent_encode()}"
+      expect ids_on_all_pages(cast.ann, path) == wanted
+    }
+  })
+}
+
+// ## Against a model
+
+// These include ties between very different amounts, the lowest and highest ratios, and two that
+// are as close as ratios can be.
+const odd_amounts: [(Int, Int); 12] = [
+  (0, 0),
+  (3_000, 0),
+  (0, 1),
+  (0, 1_000_000_000),
+  (1, 1_000_000_000),
+  (1, 3_000),
+  (333_333, 999_999_000),
+  (64_372, 94_971),
+  (643_720_000, 949_710_000),
+  (999_999_998, 999_999_999),
+  (999_999_999, 1_000_000_000),
+  (1_000_000_000, 1),
+]
+
+data Modeled { id: Int, boiler: Text, sodium: Int, phosphate: Int }
+
+fn sign(difference: i128) -> Int { Int(difference > 0) - Int(difference < 0) }
+
+// Negative if `first` comes before `second` by this field of a sort order.
+fn order_by(field: Str, first: Modeled, second: Modeled) -> Int {
+  direction = if field.starts_with("-") { -1 } else { 1 }
+  match field.trim_prefix("-") {
+    "id" => direction * sign(first.id - second.id)
+    "boiler" => direction * (Int(first.boiler > second.boiler) - Int(first.boiler < second.boiler))
+    "ratio" if first.phosphate == 0 or second.phosphate == 0 =>
+      Int(first.phosphate == 0) - Int(second.phosphate == 0)
+    else => direction * sign(first.sodium * second.phosphate - second.sodium * first.phosphate)
+  }
+}
+
+fn comes_before(sort: Str, first: Modeled, second: Modeled) -> Bool {
+  var fields = sort.split(',').list()
+  fields.push(if fields[fields.size - 1].starts_with("-") { "-id" } else { "id" })
+  fields.map(field => order_by(field, first, second)).first_where(it => it != 0) == some(-1)
+}
+
+// In units of the 22nd place. The last two are on either side of 999,999,999 to 1,000,000,000.
+const limits: [i128; 5] = [
+  0,
+  28_000_000_000_000_000_000_000,
+  41_309_699_869_508,
+  41_309_699_828_198_782_079_164,
+  41_309_699_828_198_782_079_165,
+]
+
+table Sign | text: Str | sides: [Int] {
+  less     | "<"       | [-1]
+  at_most  | "<="      | [-1, 0]
+  greater  | ">"       | [1]
+  at_least | ">="      | [0, 1]
+}
+
+type LimitAt = Int where 0 <= it < 5
+data Condition { sign: Sign, at: LimitAt, is_reversed: Bool, is_negated: Bool }
+
+fn Condition.filter(self) -> Text {
+  limit = "{limits[@at]}e-22"
+  (left, right) = if @is_reversed { (limit[..], "ratio"[..]) } else { ("ratio"[..], limit[..]) }
+  "{if @is_negated { "not" } else { "" }} ({left} {@sign.text} {right})"
+}
+
+fn Condition.matches(self, sample: Modeled) -> Bool {
+  one: i128 = 10_000_000_000_000_000_000_000
+  side = sign(one * sample.sodium * 94_971 - limits[@at] * sample.phosphate * 22_990)
+  is_true = sample.phosphate > 0 and @sign.sides.has(if @is_reversed { -side } else { side })
+  is_true != @is_negated
+}
+
+const sorts: [Str; 8] = [
+  "ratio", "-ratio", "ratio,-boiler", "-ratio,boiler", "boiler,-ratio", "-boiler,ratio",
+  "boiler,ratio,-id", "-ratio,ratio",
+]
+
+type Conditions = List<Condition> where it.size <= 2
+type PageSize = Int where 1 <= it <= 5
+
+test "paging through a search by ratio gives each match once, in order, as many as its count" (
+  conditions: Conditions,
+  limit: PageSize,
+) {
+  set_time_limit(120s)
+  with_two_plants(cast => {
+    var samples = List<Modeled>()
+    for boiler in ["B2", "B1"] {
+      for (sodium, phosphate) in odd_amounts {
+        id = enter(cast.ann, Entry { boiler, sodium_ug_l: sodium, phosphate_ug_l: phosphate })
+        samples.push(Modeled { id, boiler, sodium, phosphate })
+      }
+    }
+
+    _ = enter(cast.sam)
+    samples.retain(sample => conditions.all(each => each.matches(sample)))
+    query = "filter={conditions.map(each => each.filter()).join(" and ").percent_encode()}"
+    expect cast.ann.get("/samples/count?{query}").int_at("count") == samples.size
+    for sort in sorts {
+      samples.sort_with((first, second) => comes_before(sort, first, second))
+      expect ids_on_all_pages(cast.ann, "/samples?{query}&sort={sort}", limit)
+        == samples.map(each => each.id)
+    }
+  })
+}
