@@ -67,9 +67,13 @@ def level(value, lowest, highest):
     return "low" if value < lowest else "high" if value > highest else "within"
 
 
+def exact_ratio(entry):
+    return (entry["sodium_ug_l"] / SODIUM) / (entry["phosphate_ug_l"] / PHOSPHATE)
+
+
 def judge(entry, brackets):
     band = [each["band"] for each in brackets if each["from_kpa"] <= entry["pressure_kpa"]][-1]
-    ratio = (entry["sodium_ug_l"] / SODIUM) / (entry["phosphate_ug_l"] / PHOSPHATE)
+    ratio = exact_ratio(entry)
     ph = Fraction(str(entry["ph"]))
     is_inside = band["ratio_min"] <= ratio <= band["ratio_max"] and band["ph_min"] <= ph <= band["ph_max"]
     return band, ratio, ph, not is_inside
@@ -85,15 +89,45 @@ def check_verdict(entry, reply, brackets):
     assert reply == reply | as_entered | band, (entry, reply)
 
 
-def check_list(token, expected, filter):
+def all_pages(token, **query):
     found, after = [], ""
     while after is not None:
-        page = call(token, "/samples", filter=filter, sort="boiler,-date", after=after)
+        page = call(token, "/samples", after=after, **query)
         found += page["items"]
         after = page.get("next")
+    return found
+
+
+def check_list(token, expected, filter):
+    found = all_pages(token, filter=filter, sort="boiler,-date")
     newest_first = sorted(expected, key=lambda each: (each["date"], each["id"]), reverse=True)
     assert found == sorted(newest_first, key=lambda each: each["boiler"])
     assert call(token, "/samples/count", filter=filter)["count"] == len(expected)
+
+
+def check_ratio_searches(token, samples):
+    """The ratios crowd around a few limits, so many are tied, or differ only far past the point."""
+    ratios = {each["id"]: exact_ratio(each) for each in samples}
+    rising = sorted(samples, key=lambda each: (ratios[each["id"]], each["id"]))
+    assert all_pages(token, sort="ratio") == rising
+    assert all_pages(token, sort="-ratio") == rising[::-1]
+    assert all_pages(token, sort=",".join(["-ratio"] * 490)) == rising[::-1]
+
+    def count(filter):
+        return call(token, "/samples/count", filter=filter)["count"]
+
+    assert count("ratio > ratio_max") == count('ratio_level = "high"') > 0
+    assert count("ratio < ratio_min") == count('ratio_level = "low"') > 0
+    rng = random.Random(0)
+    for ratio in rng.sample(list(ratios.values()), 150):
+        places = rng.choice([rng.randint(0, 40), 4_000])
+        units = int(ratio * 10**places) + rng.randint(-1, 1)
+        number, text = Fraction(units, 10**places), f"{units}e-{places}"
+        assert count(f"ratio > {text}") == sum(each > number for each in ratios.values()), text
+        assert count(f"{text} > ratio") == sum(each < number for each in ratios.values()), text
+
+    assert count("ratio > 0." + "1" * 30_000) == len(samples)
+    assert count(" and ".join(f"ratio > 1.{rng.getrandbits(100)}" for _ in range(490))) == len(samples)
 
 
 def check_largest_requests(token, total):
@@ -213,6 +247,7 @@ def check_server():
     for plant, token in chemists.items():
         check_list(token, [each for each in flagged if each["plant"] == plant], "out_of_band")
         check_trial(token, plant, samples)
+    check_ratio_searches(corporate, samples)
     check_largest_requests(corporate, len(samples))
     check_racing_tables(corporate, chemists[PLANTS[0]], PLANTS[0])
 
