@@ -16,6 +16,43 @@ fn Water.key(self) -> i128 {
   key_of_one * @sodium * phosphate_mg_per_mole / (@phosphate * sodium_mg_per_mole)
 }
 
+// For claims: this has the sign of the first's ratio minus the second's. The masses cancel out.
+spec fn cross(first: Water, second: Water) -> Int {
+  first.sodium * second.phosphate - second.sodium * first.phosphate
+}
+
+pub proof fn keys_are_in_the_order_of_the_ratios(first: Water, second: Water) {
+  require first.phosphate > 0 and second.phosphate > 0
+  claim if cross(first, second) == 0 { first.key() == second.key() }
+  claim if cross(first, second) > 0 { first.key() > second.key() + 1 }
+
+  keys_differ_by(0, first, second)
+  keys_differ_by(0, second, first)
+  keys_differ_by(2, first, second)
+}
+
+proof fn keys_differ_by(gap: Int, first: Water, second: Water) {
+  require first.phosphate > 0 and second.phosphate > 0 and 0 <= gap <= 2
+  claim if 2 * cross(first, second) >= gap { first.key() >= second.key() + gap }
+
+  spec scale = key_of_one * 94_971
+  if 2 * cross(first, second) >= gap {
+    prove first.phosphate * second.phosphate <= key_of_one
+    prove (second.key() + gap) * second.phosphate * 22_990 * first.phosphate
+      <= scale * first.sodium * second.phosphate
+    prove (second.key() + gap) * first.phosphate * 22_990 <= scale * first.sodium
+  }
+}
+
+// No numeric field has more than two places, so a filter can compare one with the key as it is.
+pub proof fn a_key_compares_with_a_field_as_the_ratio_does(water: Water, hundredths: Int) {
+  require water.phosphate > 0
+
+  spec excess = 100 * water.sodium * 94_971 - hundredths * water.phosphate * 22_990
+  claim (100 * water.key() > hundredths * key_of_one) == (excess > 0)
+  claim (100 * water.key() < hundredths * key_of_one) == (excess < 0)
+}
+
 // Returns none if no sample could have that much.
 fn Water.plus(self, times: Int, other: Water) -> Water? {
   Water {
@@ -24,11 +61,31 @@ fn Water.plus(self, times: Int, other: Water) -> Water? {
   }
 }
 
+proof fn between_takes_both(low: Water, water: Water, high: Water) {
+  require cross(high, low) == 1
+  claim if cross(water, low) > 0 and cross(high, water) > 0 {
+    water.sodium >= low.sodium + high.sodium and water.phosphate >= low.phosphate + high.phosphate
+  }
+
+  prove water.sodium == low.sodium * cross(high, water) + high.sodium * cross(water, low)
+  prove water.phosphate == low.phosphate * cross(high, water) + high.phosphate * cross(water, low)
+}
+
 // The highest ratio that a sample could have, of those whose key is at most `limit`. This is a
 // Stern-Brocot search: any ratio between `low` and `high` takes at least the two added together.
 fn highest_up_to(limit: i128) -> Water {
+  require limit >= 0
+  claim result.phosphate > 0 and result.key() <= limit
+  claim every water: Water {
+    if water.phosphate > 0 and cross(water, result) > 0 { water.key() > limit }
+  }
+
   var low = Water { sodium: 0, phosphate: 1 }, high = Water { sodium: 1, phosphate: 0 }, stride = 1
   loop {
+    invariant stride >= 1 and cross(high, low) == 1
+    invariant low.phosphate > 0 and low.key() <= limit
+    invariant high.phosphate == 0 or high.key() > limit
+
     if low.plus(stride, high) is some(higher) and higher.key() <= limit {
       low = higher
       stride *= 2
@@ -38,6 +95,15 @@ fn highest_up_to(limit: i128) -> Water {
     } else if stride > 1 {
       stride /= 2
     } else {
+      prove every water: Water {
+        if water.phosphate > 0 and cross(water, low) > 0 { water.key() > limit }
+      } by {
+        between_takes_both(low, water, high)
+        if water.phosphate > 0 and high.phosphate > 0 {
+          keys_are_in_the_order_of_the_ratios(water, high)
+        }
+      }
+
       return low
     }
   }
