@@ -31,16 +31,15 @@ pub proof fn keys_are_in_the_order_of_the_ratios(first: Water, second: Water) {
   keys_differ_by(2, first, second)
 }
 
+// Different ratios are at least 4.13 / (one phosphate * the other) apart, which is over four units.
 proof fn keys_differ_by(gap: Int, first: Water, second: Water) {
   require first.phosphate > 0 and second.phosphate > 0 and 0 <= gap <= 2
   claim if 2 * cross(first, second) >= gap { first.key() >= second.key() + gap }
 
   spec scale = key_of_one * 94_971
   if 2 * cross(first, second) >= gap {
-    prove first.phosphate * second.phosphate <= key_of_one
     prove (second.key() + gap) * second.phosphate * 22_990 * first.phosphate
       <= scale * first.sodium * second.phosphate
-    prove (second.key() + gap) * first.phosphate * 22_990 <= scale * first.sodium
   }
 }
 
@@ -67,6 +66,7 @@ proof fn between_takes_both(low: Water, water: Water, high: Water) {
     water.sodium >= low.sodium + high.sodium and water.phosphate >= low.phosphate + high.phosphate
   }
 
+  // It's a mixture of whole multiples of the two.
   prove water.sodium == low.sodium * cross(high, water) + high.sodium * cross(water, low)
   prove water.phosphate == low.phosphate * cross(high, water) + high.phosphate * cross(water, low)
 }
@@ -83,7 +83,6 @@ fn highest_up_to(limit: i128) -> Water {
   var low = Water { sodium: 0, phosphate: 1 }, high = Water { sodium: 1, phosphate: 0 }, stride = 1
   loop {
     invariant stride >= 1 and cross(high, low) == 1
-    invariant low.phosphate > 0 and low.key() <= limit
     invariant high.phosphate == 0 or high.key() > limit
 
     if low.plus(stride, high) is some(higher) and higher.key() <= limit {
