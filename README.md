@@ -43,6 +43,11 @@ Add a plant and its chemist, enter a sample, and look for upsets:
     as $ANN /searches --json '{"name":"B1 upsets","filter":"out_of_band and boiler = \"B1\""}'
     as $ANN /searches/1/count
 
+Find a month's ten highest ratios. `ratio >= 0` leaves out samples that have none, which would otherwise fill up a short list:
+
+    as $ANN /samples -G -d sort=-ratio -d limit=10 \
+      --data-urlencode 'filter=date >= 2026-03-01 and date < 2026-04-01 and ratio >= 0'
+
 ## Setting a plant's bands
 
 Try the brackets on the plant's stored samples, and then set them, as corporate staff or the admin:
@@ -90,7 +95,7 @@ A chemist sees their own plant. Corporate staff and the admin see every plant. A
 A filter has `=`, `!=`, `<`, `<=`, `>`, `>=`, `in (…)`, `contains`, `and`, `or`, `not` and parentheses, as in `plant = "north" and (ph < 9 or ratio_level = "high")`. A sort order is a list of fields, with a minus for descending, and is `-taken_at` by default. Both can use these fields:
 
 - `id`, `plant`, `boiler`, `taken_at`, `date` (at the plant) and `entered_by`
-- `sodium_ug_l`, `phosphate_ug_l`, `ph` and `pressure_kpa`
+- `sodium_ug_l`, `phosphate_ug_l`, `ph`, `pressure_kpa` and `ratio`
 - `ratio_min`, `ratio_max`, `ph_min` and `ph_max`, which are the sample's band
 - `band_table`, which is the id of the table that judged it, or 0 for the stand-ins
 - `out_of_band`, and `ratio_level` and `ph_level`, which are `low`, `within` or `high`. With no phosphate, `ratio_level` is `undefined` and `ratio` is null
@@ -99,7 +104,7 @@ A boiler's name matches only as it was typed, including its case and how its acc
 
 A level can only be compared by `=`, `!=` or `in`, with its own values in lower case. Any other comparison gets a 400 that lists them.
 
-A sample's `ratio` is rounded for display, so it can't be filtered or sorted by. One that's shown as 2.800 can be `high` for a limit of 2.80.
+A sample's `ratio` is rounded for display, but filters and sort orders use the exact fraction, as the flag does. So one that's shown as 2.800 can be `high` for a limit of 2.80, and then `ratio > 2.8` finds it. `ratio` can only be compared by `<`, `<=`, `>` or `>=`, with a number or a numeric field, on either side. Any other use gets a 400 that lists those. For a sample with no ratio, every such comparison is false and `not` of one is true. Those samples sort after the rest, by both `ratio` and `-ratio`.
 
 The mail goes out at 06:00 by the plant's clocks, if there's anything to report. If the relay takes no chemist's copy, it goes out again each morning, to the plant's chemists at the time.
 
@@ -122,6 +127,12 @@ Of storing and showing a sample (src/samples.stet):
 - The record that's handed to the database has the boiler, time and reading that were entered, the band, levels and flag that judging gives them, and the chemist's own plant and account. Its `date` is only tested.
 - It's judged by the table that was looked up for its plant and its time, and has that table's id. If none was found, it's judged by the stand-ins, and has 0. That the lookup finds the right table is checked at run time.
 - Turning a record into a reply keeps its values, `band_table`, band, levels and flag, and doesn't judge it again. That each route and the mail show the stored record is only tested.
+
+Of searching by ratio (src/ratio_keys.stet), for all concentrations that the service accepts:
+
+- A ratio's first 18 places, which are what a search goes by, put any two ratios in their exact order, and tie them only if they're equal.
+- They compare with any number of up to two places, such as a field's, as the exact ratio does.
+- That the database works out those same places, and that a number written in a filter is compared exactly, are only tested.
 
 Of keeping plants apart (src/access.stet, src/queries.stet and src/digests.stet):
 
@@ -160,6 +171,7 @@ On every call, the server checks that each sample that it shows to a chemist, or
 - A trial's counts. The database works them out, and tests compare them with the proved judging and with exact fractions.
 - That the database's copy of the stand-ins is the same as the code's, and that each of its rules refuses a bad write.
 - That slow searches don't hold up new samples, and that one account's don't hold up another's. It's proved only that each page, count or trial waits for a turn.
-- That a search with an unknown parameter or level is refused.
+- That a search with an unknown parameter or level, or a wrong use of `ratio`, is refused.
+- That a search by ratio gives each matching sample once, in order, and as many as its count says, including samples that an earlier build stored. Tests compare it with a model and with exact fractions.
 - Sign-in, filters, sorting, paging, the totals that counts give, saved searches and retries.
 - The daily mail: which samples it has, whom it reaches and when, including through crashes, outages, refusals and a change of chemists. One test compares it with a model, on generated runs of days. It's tested against a fake relay, and not a real one.
