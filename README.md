@@ -114,39 +114,39 @@ The mail goes out at 06:00 by the plant's clocks, if there's anything to report.
 
 Of judging (src/chemistry.stet), for every reading and all brackets that the service accepts:
 
-- It's flagged exactly when its exact ratio or its pH is outside its band, or it has no phosphate. Its levels say which way.
+- A sample is flagged exactly when its exact ratio or its pH is outside its band, or it has no phosphate. Its levels say which way.
 - Its band is that of the bracket that its pressure is in, and on a boundary it's the higher bracket's. Every pressure has a bracket.
 - More pressure never makes either range wider. Under the stand-ins, water that's flagged at one pressure is also flagged at every higher one.
 - A ratio over 3, or a pH of 7 or less, is always flagged.
 - The ratio that's shown is the nearest thousandth, with a half rounded up.
 - Judging never overflows or panics.
-- Brackets that have been read are accepted, unchanged, exactly when they start at 0 and rise, each minimum is below its maximum, and no range is wider than the one before. Refusing a limit or a number of brackets that's out of range, as the request is read, is only tested.
+- A table's brackets are accepted, unchanged, exactly when they start at 0 and rise, each minimum is below its maximum, and no range is wider than the one before. Before that, a request is refused if it has a limit that's out of range, or too few or too many brackets, which is only tested.
 
 Of storing and showing a sample (src/samples.stet):
 
 - The record that's handed to the database has the boiler, time and reading that were entered, the band, levels and flag that judging gives them, and the chemist's own plant and account. Its `date` is only tested.
-- It's judged by the table that was looked up for its plant and its time, and has that table's id. If none was found, it's judged by the stand-ins, and has 0. That the lookup finds the right table is checked at run time.
+- A sample is judged by the table that was looked up for its plant and its time, and its `band_table` is that table's id. If none was found, it's judged by the stand-ins, and its `band_table` is 0. That the lookup finds the right table is checked at run time.
 - Turning a record into a reply keeps its values, `band_table`, band, levels and flag, and doesn't judge it again. That each route and the mail show the stored record is only tested.
 
 Of searching by ratio (src/ratio_keys.stet), for all concentrations that the service accepts:
 
-- A ratio's first 18 places, which are what a search goes by, put any two ratios in their exact order, and tie them only if they're equal.
-- They compare with any number of up to two places, such as a field's, as the exact ratio does.
-- That the database works out those same places, and that a number written in a filter is compared exactly, are only tested.
+- A search goes by a ratio's first 18 decimal places. Those put any two ratios in their exact order, and tie them only if they're equal.
+- Comparing those places with a numeric field, such as `ratio_max`, gives the same answer as the exact ratio would.
+- The rest is only tested: that the database works out those same places, that a number written in a filter is compared exactly, and what a search does with a sample that has no ratio.
 
 Of keeping plants apart (src/access.stet, src/queries.stet and src/digests.stet):
 
-- A chemist is let in to just the plant of the account that was read for them, and anyone else to every plant.
-- A chemist's filters, pages and counts start from the rows of `samples_at` for that plant.
-- `visible_band_tables` gives a chemist the rows of `band_tables_at` for that plant, and refuses any other plant. That each route reads tables through it is only tested.
-- A chemist is never let in as `Corporate`, which setting or removing a table takes.
-- A mail goes to one address, which was read from the database. Its chemist and its samples are asked of the same plant.
+- A chemist has access to just their account's plant, and any other account to every plant.
+- A chemist's filters, pages and counts start from a query for their own plant's samples.
+- The function that looks up tables of bands for a chemist asks for their own plant's, and refuses any other plant. That each route uses it is only tested.
+- A chemist never passes the check for corporate staff, which is needed to set or remove a table.
+- Each copy of a plant's mail goes to one address, which was read from the database. Only that plant's chemists and samples are asked for. That the address is one of those chemists', and that the mail lists those samples, are only tested.
 
 Of sending a chemist's copy of the mail (src/digests.stet):
 
-- It's reported as taken just when the relay took it, and as refused just when the relay refused it. Saving that, and offering the mail again, are only tested.
+- A copy never counts as taken unless the relay took it, or as refused unless it was refused. That either outcome is recorded, so that the copy isn't sent over and over, is only tested. So is offering a refused mail again.
 
-**The proofs stop at SQL and at JSON.** They know which function supplied a statement's rows, but not what the statement does. So they don't show that `samples_at` picks out one plant, that a token finds the right account, or that a record is written and read back unchanged. Nor do they show that a valid request is accepted. The proofs about requests and mail are of the functions that are there today, so a new function in src/access.stet could hand out any rows.
+**The proofs stop at SQL and at JSON.** They show what the database is asked for, but not what its SQL does. So they don't show that the query for a plant's samples picks out just that plant, that a token finds the right account, or that a record is written and read back unchanged. Nor do they show that a valid request is accepted, or that a mail is ever sent. They cover the functions that are there today, so a new function in src/access.stet could hand out any plant's data.
 
 ### Checked at run time
 
@@ -154,13 +154,13 @@ The database refuses a write, from any route, job or other program, unless these
 
 - A sample's flag and both of its levels agree with its stored reading and band.
 - A new sample has the id of the table in force at its plant when it was taken, or else 0, and that table's or the stand-ins' band for its pressure.
-- A table is never edited, and isn't added or deleted if it's in force for a stored sample. This check and the last only cover writes that overlap if both are serializable, as all of the server's are.
+- A table is never edited, and isn't added or deleted if it's in force for a stored sample. If two writes overlap, this check and the one above only hold when both are serializable transactions, as all of the server's are.
 - No two of a plant's tables share a start.
 - A sample was entered by a chemist of its own plant.
-- A sample is never changed or deleted, apart from being put in a digest once. Whoever owns the tables can still truncate them or drop a rule.
-- No two samples have the same request hash. The server makes that from the chemist, the idempotency key and the values, which is only tested. Samples that an earlier build stored have none.
+- A sample is never changed or deleted, apart from being marked, once, with the daily mail that it's in. Whoever owns the tables can still truncate them or drop a rule.
+- No two samples have the same request hash, which is what stops a retry being stored twice. That the hash is made from the chemist, the idempotency key and the values is only tested. A sample has none if it was entered without a key, or by a build from before hashes were kept.
 
-On every call, the server checks that each sample that it shows to a chemist, or counts for one, is of their plant. If one isn't, the request fails. It's proved that those checks let no other plant's sample into a page, a count, a trial or a single sample's reply, provided that the database reports each row's plant truly.
+On every request, the server checks that each sample that a reply shows to a chemist, or counts for one, is of their plant. If one isn't, the request fails. It's proved that those checks let no other plant's sample into a page, a count, a trial or a single sample's reply, provided that the database reports each row's plant truly. The daily mail has no such check.
 
 ### Only tested
 
@@ -170,7 +170,7 @@ On every call, the server checks that each sample that it shows to a chemist, or
 - Setting, listing and removing tables, and which brackets `GET /bands` gives. One test compares them with a model, and others set or remove a table as a sample is being entered.
 - A trial's counts. The database works them out, and tests compare them with the proved judging and with exact fractions.
 - That the database's copy of the stand-ins is the same as the code's, and that each of its rules refuses a bad write.
-- That slow searches don't hold up new samples, and that one account's don't hold up another's. It's proved only that each page, count or trial waits for a turn.
+- That slow searches don't hold up new samples, and that one account's don't hold up another's, though two accounts together can take every turn. It's proved only that each page, count or trial waits for a turn.
 - That a search with an unknown parameter or level, or a wrong use of `ratio`, is refused.
 - That a search by ratio gives each matching sample once, in order, and as many as its count says, including samples that an earlier build stored. Tests compare it with a model and with exact fractions.
 - Sign-in, filters, sorting, paging, the totals that counts give, saved searches and retries.
