@@ -72,3 +72,87 @@ Each of these was seen. They're documented, or could be what you want, but could
   allows that, but the ticket asked for them on any other use.
 - **Sorting by `ratio_level` is alphabetical:** `high`, `low`, `undefined`, `within`. A filter that
   relies on that order is refused, but a sort order isn't.
+
+## 7 January 2027, a second review, at 1972dfd
+
+The code is as it was, so both bugs above are still open. The first is wider than it seemed, and
+there are three new ones, all minor. No sample was lost, wrongly flagged or shown to another plant.
+
+### What was tried
+
+All of it was on the running server, with Postgres 15 and a local TLS relay.
+
+- Offering a refused mail again the next morning, with two copies of the server, a `kill -9` and a
+  change of chemists. Each mail reached the right chemists, once.
+- Databases left by the builds at 26cf6af, 15f4c37 and 3027c89, with sent, deferred and refused
+  mails, saved searches and keyed samples. Replies and the order by ratio were right.
+- Cutting the connection at one commit in ten, during 2,000 entries through two copies and the mail
+  for 200 plants, and then 20 seconds with no database. Each accepted sample was stored and mailed
+  once.
+- Refusals at each stage of SMTP, 30 deferred addresses among 30 good ones, and odd names in a mail.
+- Paging by every field in both directions, on tied and odd values. Dates at midnight in seven time
+  zones. Retries written in other ways, racing for the 200th saved search, and racing for a token.
+
+A mail was made due by setting `digest_due_at` to now, and the next morning came by moving the
+plant's time zone across the date line. Postgres itself wasn't restarted, and two different builds
+weren't run at once.
+
+### Bugs
+
+**3. A plant's backlog holds up its mail after the load has ended, while other plants enter
+samples.** This widens bug 1, so a fix needs trying on both.
+
+- Input: 63 plants share the server. One has 600,000 old flagged samples, which were put in by SQL,
+  and one from yesterday. It enters nothing more. As its mail falls due, ten other plants enter one
+  ordinary sample a second between them.
+- Right answer: the mail goes within seconds of 06:00, as README.md says. Nothing that this plant
+  could do would release it.
+- What it did: no mail went for the six minutes of entries, and the log kept saying
+  `plant.digest_due_at is stuck at a row`. It went 15 seconds after they stopped. Another plant's
+  mail, of one sample, was due at the same time and went 13 seconds late.
+- With 300,000, entered by `POST /samples`, it was 76 seconds late among 60 plants, but only 8 among
+  11. With two plants, after an `analyze`, 120,000 held it for all two minutes of entries. A million
+  held it for all 100 seconds, at an entry every five, and the other plant's mail for 50 seconds.
+
+**4. `contains` ignores the case of a boiler's name, but only for A to Z.**
+
+- Input: enter samples for the boilers `B1`, `b1` and `Котёл 1`. Search for `boiler contains "b1"`,
+  and for `boiler contains "котёл"`.
+- Right answer: just `b1`, and nothing. README.md says that a name "matches only as it was typed,
+  including its case". If ignoring case is wanted, the second should find `Котёл 1`.
+- What it did: the first found both `b1` and `B1`, and the second nothing. `starts_with` and `like`,
+  which README.md doesn't list, ignore ASCII case too.
+
+**5. A retry is stored twice if the first try went to the first build.** This one and the next only
+matter if a database from that build is still to be upgraded. The two later builds were fine.
+
+- Input: on the build at 26cf6af, `POST /samples` with `idempotency-key: k`. Start today's build on
+  that database, and send the same request again, seconds later.
+- Right answer: the same sample, and a count of 1, by rule 6 of NOTES.md. README.md says that such a
+  sample has no request hash, but not that a retry within the day is stored again.
+- What it did: 201 with a new id, and a count of 2. The next mail listed the second one.
+
+**6. A mail that the first build had delivered is sent again.**
+
+- Input: on the build at 26cf6af, a plant has two chemists. The relay takes Bea's copy, and defers
+  Ann's with 451. Start today's build, remove Ann, and wait for the next morning.
+- Right answer: nothing more. NOTES.md says that once any copy is taken, a mail is "never offered
+  again".
+- What it did: Bea got the same day's mail again, with another Message-ID.
+
+### For the owner to decide
+
+Each of these was seen.
+
+- **An address that's always deferred keeps a mail from a new chemist.** The only chemist's mailbox
+  was full (452), so the admin added a second. She got the next day's mail, but not the waiting one.
+  It's never given up, so it waits until that mailbox has room or its chemist is removed.
+- **`date` compared with a time can leave out a whole day.** At a plant in Chicago, with a sample
+  from 08:00 on 1 March, `date >= 2026-03-01T00:00:00-06:00` counted 0, since the date is taken as
+  midnight UTC. NOTES.md only gives that rule for a plain date compared with `taken_at`.
+- **A mistyped sample stays in every search.** One with 50 for 5000 µg/L of phosphate has a ratio of
+  297.430, and heads the month's highest ratios. Not even the admin can correct or withdraw it.
+- **A fault in the relay's setup can cost every plant a day.** `554 Relay access denied`, or a 550
+  for the sender, counts as a refusal, so the mail isn't tried again that day even if that's mended
+  at 06:05. But `550 5.4.5`, for a spent quota, is retried in five minutes, though NOTES.md says that
+  any other 5xx refuses the copy.
