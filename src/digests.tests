@@ -227,6 +227,97 @@ test "samples that are entered as the digest is made are each in one digest, wha
   })
 }
 
+// ## A backlog
+
+table Site | chemist: Str {
+  east     | "ed"
+  north    | "ann"
+  south    | "bo"
+}
+
+// In a test a statement takes no time, so this stands in for a backlog. It has the marking of a
+// plant's samples wait for a lock.
+const marking_waits: sql.Sql = """
+  create function wait_for_test() returns trigger language plpgsql as $$ begin
+    perform pg_advisory_xact_lock(hashtext(new.plant));
+    return new;
+  end $$;
+  create trigger wait_for_test before update on sample
+    for each row execute function wait_for_test()
+  """
+
+fn hold_up_marking(plant: Str, until: Moment) {
+  var end = until
+  with db.Pool = db.new_pool(), db.Db = test_db.of_scene() {
+    db.long_snapshot(edit end, (tx, held_until) => {
+      _ = tx.one<Text>("select pg_advisory_xact_lock(hashtext({plant}))::text")
+      _ = tasks.sleep(held_until - Clock.now())
+    })
+  }
+}
+
+data Entering { site: Site, is_flagged: Bool, is_backdated: Bool }
+type Entries = List<Entering> where it.size <= 3
+
+test "a backlog delays only its own mail, and entries delay none" (
+  has_backlog: [Bool; 3],
+  entries: Entries,
+) {
+  set_time_limit(120s)
+  with_database(database.Migrations.steps, [marking_waits], () => {
+    for site in Site.all { set_up_plant(site.name) }
+    chemists = Site.all.map(site => add_chemist(site.chemist, site.name))
+    var flagged: List<List<Int>> = chemists.map(chemist => [flag(chemist)])
+    slow = Site.all.filter(site => has_backlog[Int(site)])
+    since = checkpoint()
+    skip_to("2027-03-02T05:59:54Z")
+
+    began = Clock.now()
+    (_, entered) = tasks.all(
+      // The second hold queues behind the marking, so one that's rolled back has to wait again.
+      () => tasks.map(slow, site => {
+        tasks.all(
+          () => hold_up_marking(site.name, began + 6s),
+          () => {
+            wait(4s)
+            hold_up_marking(site.name, began + 10s)
+          },
+        )
+      }),
+      () => {
+        wait(3s)
+        ids = entries.map(it => {
+          taken_at = if it.is_backdated { "2020-01-01T00:00:00Z" } else { "2027-03-02T05:00:00Z" }
+          enter(chemists[Int(it.site)], Entry {
+            taken_at,
+            ph: if it.is_flagged { 10.5 } else { 9.4 },
+          })
+        })
+
+        expect Clock.now() < began + 4s
+        wait(2s)
+        for site in Site.all {
+          expect mailed(since, site.chemist).size == Int(not has_backlog[Int(site)])
+        }
+
+        wait(3s)
+        for site in Site.all { expect mailed(since, site.chemist).size == 1 }
+        ids
+      },
+    )
+
+    for at, it in entries {
+      if it.is_flagged { flagged[Int(it.site)].push(entered[at]) }
+    }
+
+    skip_to("2027-03-03T06:00:00Z")
+    for site in Site.all {
+      expect mailed(since, site.chemist).flat_map(ids => ids).sorted()
+        == flagged[Int(site)].sorted()
+    }
+  })
+}
+
 // ## Mail that the relay refuses
 
 // From now on, the relay gives this reply to that person's address.
