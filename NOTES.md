@@ -15,8 +15,8 @@ None.
 4. As a chemist, I never see, count or add another plant's samples, and no other plant's chemist
    sees mine. Corporate staff see every plant.
 5. Each flagged sample of my plant is listed or counted in exactly one day's mail, even after an
-   outage, and that mail is never given up until the relay has taken it for one of my plant's
-   chemists. Nobody outside the plant is mailed it.
+   outage or if it's entered as that mail falls due. That mail is never given up until the relay has
+   taken it for one of my plant's chemists. Nobody outside the plant is mailed it.
 6. A sample that was accepted is kept as I entered it, and a retry with the same idempotency key
    doesn't store it twice.
 7. A search with an unknown parameter or level is refused, and never answered as if I'd asked
@@ -83,6 +83,10 @@ None.
 - `/healthz` says that the server is up, even while the database isn't.
 - A plant's first mail is the morning after it's added. One that's overdue when the server starts is
   sent at once.
+- A mail goes within a minute of 06:00, whoever is entering samples, and entries are accepted
+  meanwhile. A backlog delays its own plant's mail, by about 25 seconds for 600,000 flagged samples
+  on four cores, so one of over a million can take longer than that minute. Each copy of the server
+  makes four plants' mails at once, so it takes four backlogs to delay another plant's.
 - Each of a plant's chemists gets their own copy, unless they're removed before it's sent. While a
   plant has no chemist, its flagged samples wait for the next one.
 - A flagged sample that's entered after its day's mail goes in the next one, under its own heading.

@@ -106,7 +106,7 @@ A level can only be compared by `=`, `!=` or `in`, with its own values in lower 
 
 A sample's `ratio` is rounded for display, but filters and sort orders use the exact fraction, as the flag does. So one that's shown as 2.800 can be `high` for a limit of 2.80, and then `ratio > 2.8` finds it. `ratio` can only be compared by `<`, `<=`, `>` or `>=`, with a number or a numeric field, on either side. Any other use gets a 400 that lists those. For a sample with no ratio, every such comparison is false and `not` of one is true. Those samples sort after the rest, by both `ratio` and `-ratio`.
 
-The mail goes out at 06:00 by the plant's clocks, if there's anything to report. If the relay takes no chemist's copy, it goes out again each morning, to the plant's chemists at the time.
+The mail goes out within a minute of 06:00 by the plant's clocks, if there's anything to report, even while old records are being loaded. If the relay takes no chemist's copy, it goes out again each morning, to the plant's chemists at the time.
 
 ## What's proved, and what's tested
 
@@ -175,3 +175,4 @@ On every request, the server checks that each sample that a reply shows to a che
 - That a search by ratio gives each matching sample once, in order, and as many as its count says, including samples that an earlier build stored. Tests compare it with a model and with exact fractions.
 - Sign-in, filters, sorting, paging, the totals that counts give, saved searches and retries.
 - The daily mail: which samples it has, whom it reaches and when, including through crashes, outages, refusals and a change of chemists. One test compares it with a model, on generated runs of days. It's tested against a fake relay, and not a real one.
+- That a backlog delays only its own plant's mail, and that entries delay none. slow/backlog.py times that with 600,000 samples. It takes minutes, so it's run by hand, as its first lines show.

@@ -8,7 +8,7 @@ limits src/main.stet
 
   // One file says which rows a statement can reach. Plain SQL can reach any.
   only src/access may use server/tables
-  only src/digests may use src/access.digest_times, src/access.plant_for_digest
+  only src/digests may use src/access.plants_for_digest, src/access.plant_for_digest
   only src/digests may use src/access.chemists_for_digest, src/access.flagged_for_digest
   only src/digests may use src/access.mark_for_digest, src/access.digests_of
   only src/main, src/digests may use server/mail

@@ -8,7 +8,6 @@ import time { Date }
 import server/auth
 import server/db { Tx }
 import server/http { SignedIn, Staff }
-import server/jobs_sql
 import server/row_ids
 import server/tables
 import server/verbs
@@ -306,9 +305,7 @@ pub fn digests_of(plant: Str) -> sql.Writable<Digests, sql.Everyone> {
   Digests.rows().restrict_to("plant = {plant}")
 }
 
-pub fn digest_times() -> jobs_sql.Times<Plants, tables.Nobody> {
-  jobs_sql.times(Plants.whole(), "digest_due_at", key: "id")
-}
+pub fn plants_for_digest() -> sql.Writable<Plants, sql.Everyone> { Plants.rows() }
 
 pub fn plant_for_digest(plant: Str) -> sql.Writable<Plants, sql.Everyone> {
   Plants.rows().where("id = {plant}")

@@ -1,8 +1,9 @@
-// Each morning, mails a plant's chemists its flagged samples. One transaction marks the samples as
-// being in that day's digest and queues the mails, so none is missed or put in two digests. A
-// digest is offered again each morning until the relay has taken a chemist's copy.
+// Each morning, mails a plant's chemists its flagged samples. One transaction adds that day's
+// digest and marks the samples as being in it, so none is missed or put in two. Another queues the
+// mails. A digest is offered again each morning until the relay has taken a chemist's copy.
 import json { Json }
 import smtp
+import sql { Row }
 import time { Date }
 import server/db { Tx }
 import server/jobs
@@ -26,34 +27,70 @@ Deliveries is jobs_sql.Queue<Text> {
   Value = Delivery
 }
 
-pub fn queue_when_due() { access.digest_times().when_due(queue_digest) }
+data DuePlant is Row { plant: Plant, digest_due_at: Moment }
 
-fn queue_digest(_: Text, edit tx: Tx, plant_id: Str) {
+// `now` is when the work began, which is well after `due_at` if there's been an outage.
+data Morning { plant: Plant, due_at: Moment, now: Moment }
+
+// A backlog holds a connection while it's marked. With the searches' eight, this leaves some over.
+const max_plants_at_once = 4
+
+pub fn queue_when_due() {
+  jobs_sql.run_due(
+    "mornings",
+    access.plants_for_digest,
+    "digest_due_at",
+    once_per: "digest_due_at",
+    begin_morning,
+    job => make_digest(job.value),
+    end_morning,
+    jobs.Options { max_concurrent: max_plants_at_once, try_timeout: forever },
+  )
+}
+
+fn begin_morning(edit tx: Tx, due: DuePlant, _was_cut_short: Bool) -> Morning? {
   // The database's clock said that this was due, so it also says what day it is.
   now = row.required(tx.one<Moment>("select now()"))
-  plant = find_plant(edit tx, plant_id)
-  due_at =
-    row.required(tx.one<Moment>("select digest_due_at from {access.plant_for_digest(plant_id)}"))
-  next = plants.next_digest_time(plant.zone(), now)
+  Morning { plant: due.plant, due_at: due.digest_due_at, now }
+}
+
+// Marking a backlog takes many seconds, and a serializable transaction that long is rolled back by
+// any new sample. Here, one that comes too late just stays unmarked until the next morning.
+fn make_digest(morning: Morning) -> Morning {
+  plant_id = morning.plant.id.value
+  yesterday = morning.plant.date_at(morning.now).plus_days(-1) else panic("it's after the year 0")
+  db.read_committed(tx => {
+    // A try that was cut short may still be running. Unlike `for update`, this lets entries by.
+    _ = tx.one<Text>("select id from {access.plant_for_digest(plant_id)} for no key update")
+
+    // A digest that's been made never gains a sample, since it may have been mailed.
+    digests = access.digests_of(plant_id)
+    if tx.one<Date>("select date from {digests} where date = {yesterday}") is not none { return }
+
+    // With nobody to tell, the samples wait for the plant's next chemist.
+    if find_chemists(edit tx, plant_id).is_empty() { return }
+
+    if tx.execute_and_count(access.mark_for_digest(plant_id, yesterday)) > 0 {
+      tx.execute("insert into {digests} (plant, date) values ({plant_id}, {yesterday})")
+    }
+  })
+
+  morning
+}
+
+// This is serializable, so it mustn't read any samples.
+fn end_morning(edit tx: Tx, _: DuePlant?, morning: Morning) {
+  plant_id = morning.plant.id.value
+  next = plants.next_digest_time(morning.plant.zone(), morning.now)
   tx.must_change("update {access.plant_for_digest(plant_id)} set digest_due_at = {next}")
 
-  // With nobody to tell, the samples wait for the plant's next chemist.
-  chemists = tx.all<Int>("select id from {access.chemists_for_digest(plant_id)} order by id")
-  if chemists.is_empty() { return }
-
-  yesterday = plant.date_at(now).plus_days(-1) else panic("it's after the year 0")
-  tx.execute(access.mark_for_digest(plant_id, yesterday))
-  digests = access.digests_of(plant_id)
-  if count_in_digest(edit tx, plant_id, yesterday) > 0 {
-    tx.execute("insert into {digests} (plant, date) values ({plant_id}, {yesterday})")
-  }
-
-  // These are that one, and any whose copies were all refused or are for removed chemists. One that
-  // was refused after this morning fell due, as it can be after an outage, waits for the next.
+  // These are the new digest, and any whose copies were all refused or are for removed chemists.
+  // One that was refused after this morning fell due, as after an outage, waits for the next.
+  chemists = find_chemists(edit tx, plant_id)
   waiting = tx.execute_all<Date>("""
-    update {digests} set recipients = {chemists}::int8[]
+    update {access.digests_of(plant_id)} set recipients = {chemists}::int8[]
     where not is_sent and not recipients && {chemists}::int8[]
-      and (refused_at is null or refused_at < {due_at})
+      and (refused_at is null or refused_at < {morning.due_at})
     returning date
     """)
 
@@ -63,6 +100,10 @@ fn queue_digest(_: Text, edit tx: Tx, plant_id: Str) {
       Deliveries {}.add(edit tx, plant_id, Delivery { account, date })
     }
   }
+}
+
+fn find_chemists(edit tx: Tx, plant_id: Str) -> List<Int> {
+  tx.all<Int>("select id from {access.chemists_for_digest(plant_id)} order by id")
 }
 
 fn find_plant(edit tx: Tx, plant_id: Str) -> Plant {

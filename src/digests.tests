@@ -91,6 +91,22 @@ test "a sample that's entered after its day's mail is in the next one" {
   })
 }
 
+test "a day's mail gains no sample if its morning is run again" {
+  with_server(() => {
+    (ann, since) = (north_chemist(), checkpoint())
+    on_time = flag(ann)
+    skip_to("2027-03-02T06:00:00Z")
+    late = flag(ann)
+    with db.Pool = db.new_pool(), db.Db = test_db.of_scene() {
+      db.transaction(tx => tx.execute("update plant set digest_due_at = now()"))
+    }
+
+    expect becomes_true(1m, is_caught_up) and mailed(since, "ann") == [[on_time]]
+    skip_to("2027-03-03T06:00:00Z")
+    expect mailed(since, "ann") == [[on_time], [late]]
+  })
+}
+
 test "a sample is mailed by the band that it was judged by, once the brackets differ" {
   with_samples_from_other_brackets(_ => {
     since = checkpoint()
