@@ -434,6 +434,26 @@ test "a mail goes out the next morning if one copy is refused and the other's ch
   })
 }
 
+test "a mail that waits for a full mailbox goes to a new chemist the next morning" {
+  with_server(() => {
+    (ann, since) = (north_chemist(), checkpoint())
+    first = flag(ann)
+    answer_for("ann", 452)
+    for time in ["06:00", "12:00"] { skip_to("2027-03-02T{time}:00Z") }
+    second = flag(add_chemist("bea", "north"), "2027-03-02T11:00:00Z")
+    both: List<(Text, List<Int>)> = [("2027-03-01", [first]), ("2027-03-02", [second])]
+    for day in ["03", "04"] {
+      skip_to("2027-03-{day}T06:00:00Z")
+      expect dated_mails(since, "bea") == both and dated_mails(since, "ann").is_empty()
+    }
+
+    answer_for("ann", 250)
+    skip_to("2027-03-05T06:00:00Z")
+    expect is_caught_up() and dated_mails(since, "ann") == both
+    expect since.outgoing_calls("MAIL").size == 4
+  })
+}
+
 // After an outage, a queued copy can be tried before the overdue morning's mail is made. This gets
 // that order by moving the morning to before the refusal.
 test "a copy that's refused as the morning begins isn't tried again until the next one" {
