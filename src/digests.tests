@@ -19,6 +19,15 @@ fn skip_to(at: Str) {
   wait(5s)
 }
 
+// Moves each plant's next morning to a time that has passed, and gives the jobs time to run.
+fn make_due(at: Str) {
+  with db.Pool = db.new_pool(), db.Db = test_db.of_scene() {
+    db.transaction(tx => tx.execute("update plant set digest_due_at = {at}::text::timestamptz"))
+  }
+
+  wait(5s)
+}
+
 fn flag(chemist: TestClient, taken_at: Str = "2027-03-01T08:00:00Z") -> Int {
   enter(chemist, Entry { taken_at, ph: 10.5 })
 }
@@ -97,11 +106,8 @@ test "a day's mail gains no sample if its morning is run again" {
     on_time = flag(ann)
     skip_to("2027-03-02T06:00:00Z")
     late = flag(ann)
-    with db.Pool = db.new_pool(), db.Db = test_db.of_scene() {
-      db.transaction(tx => tx.execute("update plant set digest_due_at = now()"))
-    }
-
-    expect becomes_true(1m, is_caught_up) and mailed(since, "ann") == [[on_time]]
+    make_due("2027-03-02T06:00:01Z")
+    expect is_caught_up() and mailed(since, "ann") == [[on_time]]
     skip_to("2027-03-03T06:00:00Z")
     expect mailed(since, "ann") == [[on_time], [late]]
   })
@@ -464,15 +470,25 @@ test "a copy that's refused as the morning begins isn't tried again until the ne
     skip_to("2027-03-02T06:00:00Z")
     answer_for("ann", 550)
     skip_to("2027-03-03T05:59:00Z")
-    with db.Pool = db.new_pool(), db.Db = test_db.of_scene() {
-      db.transaction(tx => tx.execute("update plant set digest_due_at = '2027-03-03T05:00:00Z'"))
-    }
-
-    wait(5s)
+    make_due("2027-03-03T05:00:00Z")
     expect is_caught_up() and refusals(since) == 1
     answer_for("ann", 250)
     skip_to("2027-03-04T06:00:00Z")
     expect mailed(since, "ann") == [[id]]
+  })
+}
+
+test "a copy that's refused as the morning begins doesn't keep the mail from another chemist" {
+  with_server(() => {
+    (ann, since) = (north_chemist(), checkpoint())
+    id = flag(ann)
+    answer_for("ann", 451)
+    skip_to("2027-03-02T06:00:00Z")
+    _ = add_chemist("bea", "north")
+    answer_for("ann", 550)
+    skip_to("2027-03-03T05:59:00Z")
+    make_due("2027-03-03T05:00:00Z")
+    expect is_caught_up() and refusals(since) == 1 and mailed(since, "bea") == [[id]]
   })
 }
 
@@ -555,7 +571,8 @@ fn Model.morning_after(edit self, date: Str, fates: [Fate; 2]) {
   }
 
   for edit each in @mails {
-    if each.taken_for.is_empty() and each.queued_for.is_empty() { each.queued_for = chemists }
+    if not each.taken_for.is_empty() { continue }
+    for person in chemists { each.queued_for.push_unique(person) }
   }
 }
 
@@ -598,6 +615,12 @@ fn expect_mail_as_modeled(days: [Day]) {
     skip_to("{tomorrow}T06:00:00Z")
     model.morning_after(date, day.fates)
     model.try_copies(day.fates)
+
+    // Whatever the model says, no upset stays unheard of past a morning when someone can be mailed.
+    if day.fates.has(:taken) {
+      heard_of = (mailed(since, "ann") + mailed(since, "bea")).flat_map(ids => ids)
+      expect flagged.all(id => heard_of.has(id))
+    }
 
     expect refusals(since) == model.refusals
     for person in Person.all {
