@@ -27,6 +27,7 @@ None.
 10. When I page through a search by ratio, I get each matching sample once, in order, and as many as
     its count says.
 11. A sample that an earlier build stored is found and sorted by its ratio just like a new one.
+12. A mail that nobody has got is offered to each of my plant's chemists by the next morning.
 
 ## Other rules
 
@@ -96,7 +97,8 @@ None.
   copy isn't tried again that day.
 - A mail is sent once the relay has taken any chemist's copy. It's then never offered again, even to
   a chemist whose copy was refused.
-- If every copy was refused, or its chemist removed, the mail goes to whoever the plant's chemists
-  are the next morning, and so on each morning. It keeps its own date and samples, and goes beside
-  that morning's new mail. One that an earlier build gave up isn't sent.
+- Each morning, a mail that the relay has taken for nobody goes to each of the plant's chemists who
+  has no copy of it waiting. It keeps its own date and samples, and goes beside that morning's new
+  mail. One that an earlier build gave up isn't sent.
+- A copy that's waiting is still retried once another chemist has got theirs.
 - A crash just after the relay takes or refuses a copy can have that copy offered again.

@@ -106,7 +106,7 @@ A level can only be compared by `=`, `!=` or `in`, with its own values in lower 
 
 A sample's `ratio` is rounded for display, but filters and sort orders use the exact fraction, as the flag does. So one that's shown as 2.800 can be `high` for a limit of 2.80, and then `ratio > 2.8` finds it. `ratio` can only be compared by `<`, `<=`, `>` or `>=`, with a number or a numeric field, on either side. Any other use gets a 400 that lists those. For a sample with no ratio, every such comparison is false and `not` of one is true. Those samples sort after the rest, by both `ratio` and `-ratio`.
 
-The mail goes out within a minute of 06:00 by the plant's clocks, if there's anything to report, even while old records are being loaded. If the relay takes no chemist's copy, it goes out again each morning, to the plant's chemists at the time.
+The mail goes out within a minute of 06:00 by the plant's clocks, if there's anything to report, even while old records are being loaded. Until the relay has taken some chemist's copy, it goes out again each morning, to each of the plant's chemists who has no copy waiting.
 
 ## What's proved, and what's tested
 
@@ -144,7 +144,7 @@ Of keeping plants apart (src/access.stet, src/queries.stet and src/digests.stet)
 
 Of sending a chemist's copy of the mail (src/digests.stet):
 
-- A copy never counts as taken unless the relay took it, or as refused unless it was refused. That either outcome is recorded, so that the copy isn't sent over and over, is only tested. So is offering a refused mail again.
+- A copy never counts as taken unless the relay took it, or as refused unless it was refused. That either outcome is recorded, so that the copy isn't sent over and over, is only tested. So is offering a mail again when nobody has got it.
 
 **The proofs stop at SQL and at JSON.** They show what the database is asked for, but not what its SQL does. So they don't show that the query for a plant's samples picks out just that plant, that a token finds the right account, or that a record is written and read back unchanged. Nor do they show that a valid request is accepted, or that a mail is ever sent. They cover the functions that are there today, so a new function in src/access.stet could hand out any plant's data.
 
@@ -174,5 +174,5 @@ On every request, the server checks that each sample that a reply shows to a che
 - That a search with an unknown parameter or level, or a wrong use of `ratio`, is refused.
 - That a search by ratio gives each matching sample once, in order, and as many as its count says, including samples that an earlier build stored. Tests compare it with a model and with exact fractions.
 - Sign-in, filters, sorting, paging, the totals that counts give, saved searches and retries.
-- The daily mail: which samples it has, whom it reaches and when, including through crashes, outages, refusals and a change of chemists. One test compares it with a model, on generated runs of days. It's tested against a fake relay, and not a real one.
+- The daily mail: which samples it has, whom it reaches and when, including through crashes, outages, refusals, full mailboxes and a change of chemists. One test compares it with a model, on generated runs of days. It's tested against a fake relay, and not a real one.
 - That a backlog delays only its own plant's mail, and that entries delay none. slow/backlog.py times that with 600,000 samples. It takes minutes, so it's run by hand, as its first lines show.

@@ -279,5 +279,11 @@ pub Migrations is db.Schema {
           for each row execute function check_no_sample_under()
         """,
     ),
+    // This says when each account's copy was last refused, by the account's id. It replaces
+    // `refused_at`, which is left for an earlier build that's still serving.
+    db.step(
+      "add_digest_refusals",
+      "alter table digest add column refusals jsonb not null default jsonb_build_object()",
+    ),
   ]
 }

@@ -1,6 +1,6 @@
 // Each morning, mails a plant's chemists its flagged samples. One transaction adds that day's
-// digest and marks the samples as being in it, so none is missed or put in two. Another queues the
-// mails. A digest is offered again each morning until the relay has taken a chemist's copy.
+// digest and marks the samples as being in it, so none is missed or put in two. Until the relay has
+// taken a copy of a digest, each morning queues one for every chemist who has none waiting.
 import json { Json }
 import smtp
 import sql { Row }
@@ -16,7 +16,7 @@ import ./plants { Plant }
 import ./samples { Sample }
 
 // One chemist's copy of a digest.
-data Delivery { account: Int, date: Date }
+data Delivery is Row { account: Int, date: Date }
 Delivery is Json { is_saved = true }
 
 // A job's owner is its plant.
@@ -68,7 +68,7 @@ fn make_digest(morning: Morning) -> Morning {
     if tx.one<Date>("select date from {digests} where date = {yesterday}") is not none { return }
 
     // With nobody to tell, the samples wait for the plant's next chemist.
-    if find_chemists(edit tx, plant_id).is_empty() { return }
+    if tx.all<Int>("select id from {access.chemists_for_digest(plant_id)}").is_empty() { return }
 
     if tx.execute_and_count(access.mark_for_digest(plant_id, yesterday)) > 0 {
       tx.execute("insert into {digests} (plant, date) values ({plant_id}, {yesterday})")
@@ -84,26 +84,23 @@ fn end_morning(edit tx: Tx, _: DuePlant?, morning: Morning) {
   next = plants.next_digest_time(morning.plant.zone(), morning.now)
   tx.must_change("update {access.plant_for_digest(plant_id)} set digest_due_at = {next}")
 
-  // These are the new digest, and any whose copies were all refused or are for removed chemists.
-  // One that was refused after this morning fell due, as after an outage, waits for the next.
-  chemists = find_chemists(edit tx, plant_id)
-  waiting = tx.execute_all<Date>("""
-    update {access.digests_of(plant_id)} set recipients = {chemists}::int8[]
-    where not is_sent and not recipients && {chemists}::int8[]
-      and (refused_at is null or refused_at < {morning.due_at})
-    returning date
+  // A copy that was refused after this morning fell due, as it can be after an outage, waits for
+  // the next. The newest digest goes first, so that older ones don't hold it up.
+  digests = access.digests_of(plant_id)
+  missing = tx.all<Delivery>("""
+    select account.id as account, date from {digests}, {access.chemists_for_digest(plant_id)}
+    where not is_sent and account.id <> all(recipients)
+      and ((refusals ->> account.id::text)::timestamptz >= {morning.due_at}) is not true
+    order by date desc, account.id
     """)
 
-  // The newest goes first, so that a backlog doesn't hold it up.
-  for date in reverse waiting.sorted() {
-    for account in chemists {
-      Deliveries {}.add(edit tx, plant_id, Delivery { account, date })
-    }
+  for delivery in missing {
+    tx.execute("""
+      update {digests} set recipients = array_append(recipients, {delivery.account})
+      where date = {delivery.date}
+      """)
+    Deliveries {}.add(edit tx, plant_id, delivery)
   }
-}
-
-fn find_chemists(edit tx: Tx, plant_id: Str) -> List<Int> {
-  tx.all<Int>("select id from {access.chemists_for_digest(plant_id)} order by id")
 }
 
 fn find_plant(edit tx: Tx, plant_id: Str) -> Plant {
@@ -148,10 +145,10 @@ fn save_outcome(plant_id: Text, edit tx: Tx, delivery: Delivery, outcome: Outcom
   match outcome {
     :taken => tx.execute("update {digest} set is_sent = true")
     :refused => tx.execute("""
-      update {digest}
-      set recipients = array_remove(recipients, {delivery.account}), refused_at = now()
+      update {digest} set recipients = array_remove(recipients, {delivery.account}),
+        refusals = refusals || jsonb_build_object({delivery.account}::int8::text, now())
       """)
-    :chemist_removed => {}  // Each morning looks for those itself.
+    :chemist_removed => {}  // A removed chemist is never offered another.
   }
 }
 
