@@ -6,7 +6,8 @@ import ./database
 import ./label { Label }
 import ./scenes {
   Cast, Entry, add_chemist, add_corporate, admin, enter, ids_on_all_pages, post_sample, post_search,
-  post_trial, set_up_plant, with_database, with_server, with_token, with_two_plants,
+  post_trial, set_up_plant, with_database, with_five_mornings, with_server, with_token,
+  with_two_plants,
 }
 
 with scenarios
@@ -104,6 +105,37 @@ test "a bad filter, sort order or page is refused" {
     for query in ["sort=colour", "sort=id;drop", "limit=0", "limit=201", "after=nonsense"] {
       expect cy.get("/samples?{query}").status() == 400
     }
+  })
+}
+
+fn boilers_on(page: Reply) -> Text {
+  List.filled_by(page.int_at("items.size"), i => page.text_at("items.{i}.boiler")).join(" ")
+}
+
+fn expect_next_refused(reply: Reply) {
+  expect reply.status() == 400
+  expect reply.body
+    == `{"error":"after has to be the value of next from an earlier page in this order"}`
+}
+
+test "a `next` is refused with another sort order, except by a count" {
+  with_five_mornings(ann => {
+    first = ann.get("/samples?sort=taken_at&limit=2")
+    after = "after={first.text_at("next")}"
+    expect boilers_on(first) == "B1 B2"
+    expect boilers_on(ann.get("/samples?sort=taken_at&{after}")) == "B3 B4 B5"
+    expect ann.get("/samples/count?{after}").int_at("count") == 5
+    for sort in ["sort=ph&", "sort=-taken_at&", ""] {
+      expect_next_refused(ann.get("/samples?{sort}{after}"))
+    }
+
+    for (sort, other) in [("ratio", "-ratio"), ("boiler,ph", "boiler,-ph")] {
+      next = ann.get("/samples?sort={sort}&limit=2").text_at("next")
+      expect_next_refused(ann.get("/samples?sort={other}&after={next}"))
+    }
+
+    unsorted = ann.get("/samples?limit=2").text_at("next")
+    expect boilers_on(ann.get("/samples?sort=-taken_at&after={unsorted}")) == "B3 B2 B1"
   })
 }
 

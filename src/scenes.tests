@@ -157,6 +157,21 @@ pub fn with_two_plants(scene: fn(Cast)) {
   })
 }
 
+// North is in Chicago. The scene is given Ann, who has entered a sample of each of the boilers B1
+// to B5, taken at 08:00 there on 1 to 5 March 2026, with 3,100 to 3,104 µg/L of sodium.
+pub fn with_five_mornings(scene: fn(TestClient)) {
+  with_server(() => {
+    set_up_plant("north", "America/Chicago")
+    ann = add_chemist("ann", "north")
+    for day in 1..=5 {
+      taken_at = "2026-03-0{day}T08:00:00-06:00"
+      _ = enter(ann, Entry { boiler: "B{day}", taken_at, sodium_ug_l: 3_099 + day })
+    }
+
+    scene(ann)
+  })
+}
+
 // The stand-ins flag H, whose ratio is 2.974, and pass W, whose ratio is 2.561. Table A does the
 // opposite.
 pub fn sample_h(taken_at: Str) -> Entry { Entry { taken_at, sodium_ug_l: 3_600 } }
