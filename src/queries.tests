@@ -139,6 +139,50 @@ test "a `next` is refused with another sort order, except by a count" {
   })
 }
 
+type SortField = id | boiler | taken_at | date | ph | ratio | out_of_band
+data SortKey { field: SortField, is_descending: Bool }
+type SortKeys = List<SortKey> where it.size <= 3
+
+fn sort_text(keys: [SortKey], separator: Str = ",") -> Text {
+  keys.map(key => "{if key.is_descending { "-" } else { "" }}{key.field.name}").join(separator)
+}
+
+// These keys, and each way to reverse, drop or repeat one of them.
+fn orders_near(keys: List<SortKey>) -> List<List<SortKey>> {
+  var orders: List<List<SortKey>> = [keys, keys.reversed()]
+  for at, key in keys {
+    reversed = SortKey { ..key, is_descending: not key.is_descending }
+    changes: List<List<SortKey>> = [[reversed], [], [key, key]]
+    for changed in changes { orders.push(copy keys[..at] + changed + copy keys[at + 1..]) }
+  }
+
+  orders
+}
+
+test "a `next` gives the rest of its own order, and is refused in any other" (
+  keys: SortKeys,
+  others: SortKeys,
+) {
+  set_time_limit(120s)
+  with_five_mornings(ann => {
+    by_default: List<SortKey> = [SortKey { field: :taken_at, is_descending: true }]
+    own = if keys.is_empty() { by_default } else { keys }
+    first = ann.get("/samples?sort={sort_text(keys)}&limit=2")
+    whole = boilers_on(ann.get("/samples?sort={sort_text(keys)}"))
+    for at, order in orders_near(own) + [others, []] {
+      saved = post_search(ann, "Order {at}", "", sort_text(order, ", ")).int_at("id")
+      for path in ["/samples?sort={sort_text(order)}&", "/searches/{saved}/samples?"] {
+        rest = ann.get("{path}after={first.text_at("next")}")
+        if order == own or (order.is_empty() and own == by_default) {
+          expect "{boilers_on(first)} {boilers_on(rest)}" == whole
+        } else {
+          expect_next_refused(rest)
+        }
+      }
+    }
+  })
+}
+
 // Ann has entered one sample whose ratio is high, and two that aren't flagged.
 fn with_one_high_sample(scene: fn(TestClient)) {
   with_server(() => {
