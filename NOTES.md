@@ -24,8 +24,8 @@ None.
 8. My sample's band comes from the table in force at my plant when it was taken, and never changes,
    even if a table is being set or removed as I enter it.
 9. As a chemist, I can't change any bands, or see another plant's.
-10. When I page through a search by ratio, I get each matching sample once, in order, and as many as
-    its count says.
+10. When I page through a search, I get each matching sample once, in order, and as many as its
+    count says, or I'm refused.
 11. A sample that an earlier build stored is found and sorted by its ratio just like a new one.
 12. A mail that nobody has got is offered to each of my plant's chemists by the next morning.
 
@@ -76,6 +76,8 @@ None.
 - A filter that misuses both `ratio` and a level, as `ratio > ratio_level` does, gets the 400 for
   `ratio`. One that can't be read at all, such as `ratio > null`, gets the 400 that says why.
 - Samples that a sort order leaves tied go by id, in the direction of its last field.
+- A search's `next` is tied to its sort order as it was asked for, so `taken_at` and `taken_at,id`
+  count as different orders. It isn't tied to its filter. One from an earlier build is refused.
 - A page has up to 200 samples, or 100 of anything else.
 - Each copy of the server runs eight pages, counts or trials of samples at once, and four for one
   account. The rest wait their turn, and get 429 after 20 seconds. One that takes over 30 seconds in

@@ -90,7 +90,7 @@ A table is in force from its `effective_from`, which may be in the future, until
 | `GET /searches/:id/samples`, `GET /searches/:id/count` | its owner | Runs a saved search. These take `limit` and `after` |
 | `GET /healthz` | anyone | |
 
-A chemist sees their own plant. Corporate staff and the admin see every plant. A list has `items` and, unless it's the last page, a `next` to send back as `after`. `limit` makes a page shorter. A search with any other parameter gets a 400 that names it. A count ignores `sort`, `limit` and `after` where it takes them, so it can be given a list's query. Searches and trials take turns, and one that has waited 20 seconds gets 429.
+A chemist sees their own plant. Corporate staff and the admin see every plant. A list has `items` and, unless it's the last page, a `next` to send back as `after`. A search's `next` gets 400 with a sort order that differs in any field or direction, and leaving out `sort` is the same as `-taken_at`. `limit` makes a page shorter. A search with any other parameter gets a 400 that names it. A count ignores `sort`, `limit` and `after` where it takes them, so it can be given a list's query. Searches and trials take turns, and one that has waited 20 seconds gets 429.
 
 A filter has `=`, `!=`, `<`, `<=`, `>`, `>=`, `in (…)`, `contains`, `and`, `or`, `not` and parentheses, as in `plant = "north" and (ph < 9 or ratio_level = "high")`. A sort order is a list of fields, with a minus for descending, and is `-taken_at` by default. Both can use these fields:
 
@@ -172,6 +172,7 @@ On every request, the server checks that each sample that a reply shows to a che
 - That the database's copy of the stand-ins is the same as the code's, and that each of its rules refuses a bad write.
 - That slow searches don't hold up new samples, and that one account's don't hold up another's, though two accounts together can take every turn. It's proved only that each page, count or trial waits for a turn.
 - That a search with an unknown parameter or level, or a wrong use of `ratio`, is refused.
+- That a `next` gives the rest of its own sort order, and is refused with any other.
 - That a search by ratio gives each matching sample once, in order, and as many as its count says, including samples that an earlier build stored. Tests compare it with a model and with exact fractions.
 - Sign-in, filters, sorting, paging, the totals that counts give, saved searches and retries.
 - The daily mail: which samples it has, whom it reaches and when, including through crashes, outages, refusals, full mailboxes and a change of chemists. One test compares it with a model, on generated runs of days. It's tested against a fake relay, and not a real one.

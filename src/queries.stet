@@ -1,8 +1,10 @@
 // Filters, sorts, pages and counts the samples that a caller may see.
+import codec
 import decimal { Unbounded }
 import error
 import filters { Value }
 import json { Json }
+import sha256
 import sql { Row }
 import url
 import server/db { Page, Tx }
@@ -84,12 +86,16 @@ fn sample_table(viewer: Viewer) -> db_query.Table {
 
 const newest_first: Str = "-taken_at"
 
+fn parse_order(sort: Str) -> List<filters.Sort> {
+  filters.parse_sort(if sort.is_blank() { newest_first } else { sort })
+}
+
 // Fails with a 400 that says what's wrong with the filter or the sort order. Either may be blank.
 pub fn build(viewer: Viewer, filter: Str, sort: Str = "") -> Query {
   parsed = if filter.is_blank() { filters.everything() } else { filters.parse(filter) }
   ratio_filters.check(parsed)
   level_filters.check(parsed)
-  var order = filters.parse_sort(if sort.is_blank() { newest_first } else { sort })
+  var order = parse_order(sort)
 
   // Samples with no ratio come last in both directions.
   for edit key in order {
@@ -101,13 +107,34 @@ pub fn build(viewer: Viewer, filter: Str, sort: Str = "") -> Query {
 
 pub type Paging = owned.Wanted<200>
 
-pub fn page(viewer: Viewer, edit tx: Tx, query: Query, paging: Paging) -> Page<SampleView> {
+// The library's cursor says which fields it's for, but not their directions. So a `next` begins
+// with this, which is hashed because an order can be too long to repeat in a URL.
+fn order_tag(sort: Str) -> Text {
+  keys = parse_order(sort).map(key => (key.path, key.descending))
+  codec.hex(sha256.sha256(json.encode(keys))[..8])
+}
+
+fn wrong_next() -> error.Error {
+  error.bad_request("after has to be the value of next from an earlier page in this order")
+}
+
+pub fn page(
+  viewer: Viewer,
+  edit tx: Tx,
+  filter: Str,
+  sort: Str,
+  paging: Paging,
+) -> Page<SampleView> {
   claim if succeeds {
     every item in result.items { viewer.may_see(item.plant) }
   }
 
-  found = query.page_in<Sample>(edit tx, paging.page())
-  Page { items: found.items.map(sample => sample.view_for(viewer)), next: found.next }
+  (query, tag) = (build(viewer, filter, sort), order_tag(sort))
+  var wanted = paging.page()
+  wanted.after = wanted.after.map(after => copy (after.strip_prefix(tag) else fail wrong_next()))
+  found = query.page_in<Sample>(edit tx, wanted)
+  items = found.items.map(sample => sample.view_for(viewer))
+  Page { items, next: found.next.map(cursor => tag + cursor) }
 }
 
 pub type Count { count: Int }
@@ -160,9 +187,7 @@ fn list_samples(
   paging: Paging,
 ) -> Page<SampleView> {
   refuse_other_parameters(request, parameters)
-  turns.in_turn(caller, (viewer, tx) => {
-    page(viewer, edit tx, build(viewer, wanted.filter, wanted.sort), paging)
-  })
+  turns.in_turn(caller, (viewer, tx) => page(viewer, edit tx, wanted.filter, wanted.sort, paging))
 }
 
 fn count_samples(caller: SignedIn<Text>, request: http.Request, wanted: Wanted) -> Count {
