@@ -5,7 +5,7 @@ import ./chemistry { bracket }
 import ./database
 import ./label { Label }
 import ./scenes {
-  Cast, Entry, add_chemist, add_corporate, admin, enter, ids_on_all_pages, post_sample, post_search,
+  Cast, Entry, Settings, put_inside, add_chemist, add_corporate, admin, enter, ids_on_all_pages, post_sample, post_search,
   post_trial, set_up_plant, with_database, with_five_mornings, with_server, with_token,
   with_two_plants,
 }
@@ -327,16 +327,6 @@ test "a search that was saved with a bad level is refused when it's run, and can
   })
 }
 
-// What a comparison may be put inside, at X. None of these changes which samples it matches.
-table Setting   | text: Str {
-  twice_negated | "not (not (X))"
-  after_and     | "ph > 0 and (X)"
-  before_or     | "(X) or ph < 0"
-  never_reached | "(X) and (true or (X))"
-}
-
-type Settings = List<Setting> where it.size <= 4
-
 const operands: [Str; 12] = [
   `"low"`,
   `"within"`,
@@ -395,8 +385,7 @@ test "wherever a level is compared, the answer is right or it's refused" (settin
     levels: [Str; 4] = ["low", "within", "high", "undefined"]
     for (field, count) in [("ratio_level", 4), ("ph_level", 3)] {
       for (comparison, matched) in comparisons_of(field, levels[..count]) {
-        var filter = copy comparison
-        for setting in settings { filter = setting.text.replace("X", filter) }
+        filter = put_inside(comparison, settings)
         reply = ann.get("/samples/count?filter={filter.percent_encode()}")
         if matched is some(wanted) {
           expect reply.int_at("count") == entered.count(sample => wanted.has(sample.text_at(field)))
