@@ -68,13 +68,14 @@ None.
   samples, and the ids of accounts, saved searches and tables of bands count everyone's.
 - In a filter, a plain date that's compared with `taken_at` means midnight UTC. `date` is the
   plant's.
-- A search that compares a level wrongly can't be saved. One that an earlier build saved gets 400
-  when it's run, and can still be listed and deleted. An unknown plant or boiler just matches
-  nothing.
+- A search that compares a level or `date` wrongly can't be saved. One that an earlier build saved
+  gets 400 when it's run, and can still be listed and deleted. An unknown plant or boiler just
+  matches nothing.
 - A number that's compared with `ratio` isn't rounded either, however many places it has. A numeric
   field is any that a sample's reply shows as a number, including the ids and `ratio` itself.
 - A filter that misuses both `ratio` and a level, as `ratio > ratio_level` does, gets the 400 for
   `ratio`. One that can't be read at all, such as `ratio > null`, gets the 400 that says why.
+  The 400 for `date` comes after all of those.
 - Samples that a sort order leaves tied go by id, in the direction of its last field.
 - A search's `next` is tied to its sort order as it was asked for, so `taken_at` and `taken_at,id`
   count as different orders. It isn't tied to its filter. One from an earlier build is refused.

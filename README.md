@@ -102,6 +102,8 @@ A filter has `=`, `!=`, `<`, `<=`, `>`, `>=`, `in (…)`, `contains`, `and`, `or
 
 A boiler's name matches only as it was typed, including its case and how its accents were typed. So `é` as one character doesn't match `e` followed by a separate accent, though they look alike.
 
+`date` can't be compared with a time or with `taken_at`, on either side or by `in`. That gets a 400, so compare it with a plain date such as `2026-03-01`, or use `taken_at`.
+
 A level can only be compared by `=`, `!=` or `in`, with its own values in lower case. Any other comparison gets a 400 that lists them.
 
 A sample's `ratio` is rounded for display, but filters and sort orders use the exact fraction, as the flag does. So one that's shown as 2.800 can be `high` for a limit of 2.80, and then `ratio > 2.8` finds it. `ratio` can only be compared by `<`, `<=`, `>` or `>=`, with a number or a numeric field, on either side. Any other use gets a 400 that lists those. For a sample with no ratio, every such comparison is false and `not` of one is true. Those samples sort after the rest, by both `ratio` and `-ratio`.
@@ -171,7 +173,7 @@ On every request, the server checks that each sample that a reply shows to a che
 - A trial's counts. The database works them out, and tests compare them with the proved judging and with exact fractions.
 - That the database's copy of the stand-ins is the same as the code's, and that each of its rules refuses a bad write.
 - That slow searches don't hold up new samples, and that one account's don't hold up another's, though two accounts together can take every turn. It's proved only that each page, count or trial waits for a turn.
-- That a search with an unknown parameter or level, or a wrong use of `ratio`, is refused.
+- That a search with an unknown parameter or level, or a wrong use of `ratio` or `date`, is refused.
 - That a `next` gives the rest of its own sort order, and is refused with any other.
 - That a search by ratio gives each matching sample once, in order, and as many as its count says, including samples that an earlier build stored. Tests compare it with a model and with exact fractions.
 - Sign-in, filters, sorting, paging, the totals that counts give, saved searches and retries.

@@ -15,6 +15,7 @@ import server/row
 import server/verbs { Verbs }
 import ./access { Samples, Viewer }
 import ./chemistry { phosphate_mg_per_mole, sodium_mg_per_mole }
+import ./date_filters
 import ./level_filters
 import ./ratio_filters
 import ./ratio_keys
@@ -95,6 +96,7 @@ pub fn build(viewer: Viewer, filter: Str, sort: Str = "") -> Query {
   parsed = if filter.is_blank() { filters.everything() } else { filters.parse(filter) }
   ratio_filters.check(parsed)
   level_filters.check(parsed)
+  date_filters.check(parsed)
   var order = parse_order(sort)
 
   // Samples with no ratio come last in both directions.

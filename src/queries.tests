@@ -5,9 +5,9 @@ import ./chemistry { bracket }
 import ./database
 import ./label { Label }
 import ./scenes {
-  Cast, Entry, Settings, put_inside, add_chemist, add_corporate, admin, enter, ids_on_all_pages, post_sample, post_search,
-  post_trial, set_up_plant, with_database, with_five_mornings, with_server, with_token,
-  with_two_plants,
+  Cast, Entry, Settings, put_inside, add_chemist, add_corporate, admin, enter, ids_on_all_pages,
+  post_sample, post_search, post_trial, set_up_plant, with_database, with_five_mornings,
+  with_server, with_token, with_two_plants,
 }
 
 with scenarios
