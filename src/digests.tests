@@ -123,6 +123,26 @@ test "a sample is mailed by the band that it was judged by, once the brackets di
   })
 }
 
+test "a stored name that would now be refused is still shown, found and mailed" {
+  with_server(() => {
+    (ann, since, boiler) = (north_chemist(), checkpoint(), "B1\u{2800}")
+    _ = flag(ann)
+    with db.Pool = db.new_pool(), db.Db = test_db.of_scene() {
+      db.transaction(tx => tx.execute("""
+        insert into sample
+        select (jsonb_populate_record(sample, jsonb_build_object('id', 7, 'boiler', {boiler}::text))).*
+        from sample
+        """))
+    }
+
+    expect ann.get("/samples/7").text_at("boiler") == boiler
+    found = ann.get("/samples?filter={"boiler = '{boiler}'".percent_encode()}")
+    expect found.int_at("items.size") == 1 and found.text_at("items.0.boiler") == boiler
+    skip_to("2027-03-02T06:00:00Z")
+    expect last_as_reply(since.outgoing_calls("MAIL")).body.contains("Sample 7, boiler {boiler},")
+  })
+}
+
 test "no sample is missed if the server is off for days, and then the relay is down for days" {
   with_server(() => {
     (ann, since) = (north_chemist(), checkpoint())

@@ -108,6 +108,21 @@ test "a boiler's name can't hide a character that would keep its sample out of a
   })
 }
 
+test "a name can't have a blank Braille cell or a formatting character, but may be in any script" {
+  with_server(() => {
+    ann = north_chemist()
+    for boiler in ["B1\u{2800}", "\u{2800}", "B\u{2800}1", "B1\u{fff9}", "B1\u{fffb}"] {
+      expect post_sample(ann, Entry { boiler }).status() == 400
+    }
+
+    expect ann.get("/samples/count").int_at("count") == 0
+    expect admin().post("/plants", `{"id":"other","name":"North\u2800"}`).status() == 400
+    for boiler in ["Котёл 1", "\u{2803}\u{2801}", "می\u{200c}خواهم"] {
+      expect post_sample(ann, Entry { boiler }).status() == 201
+    }
+  })
+}
+
 test "a sample's date is the date at its plant" {
   with_server(() => {
     ann = north_chemist("America/Chicago")
