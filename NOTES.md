@@ -52,8 +52,8 @@ None.
 - For a day, an idempotency key can't be used for a different sample. After that it can, but the
   same chemist's key with the same values is always a retry, however its JSON is written.
 - A plant doesn't list its boilers. A boiler is just a name on a sample, so a typo makes a new one.
-  Like any name, it's one line of up to 100 characters, with no space at either end. It has no
-  invisible character, apart from the joiners and selectors that some scripts and emoji need.
+- A request with a name that's no longer accepted gets 400, even as the retry of a sample that an
+  earlier build stored.
 - A plant's id is up to 40 lower-case letters, digits or hyphens. A plant can't be changed or
   removed.
 - Nor can an account be changed, so remove it and add another. Its samples stay.

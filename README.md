@@ -100,7 +100,9 @@ A filter has `=`, `!=`, `<`, `<=`, `>`, `>=`, `in (…)`, `contains`, `and`, `or
 - `band_table`, which is the id of the table that judged it, or 0 for the stand-ins
 - `out_of_band`, and `ratio_level` and `ph_level`, which are `low`, `within` or `high`. With no phosphate, `ratio_level` is `undefined` and `ratio` is null
 
-A boiler's name matches only as it was typed, including its case and how its accents were typed. So `é` as one character doesn't match `e` followed by a separate accent, though they look alike.
+A new name, or a table's `reason`, is one line of up to 100 characters, with no space at either end. It can't have the blank Braille cell (U+2800), any of Unicode's formatting characters (category Cf), or any other that Unicode says to leave unseen. The exceptions are the joiners (U+200C and U+200D) and the selectors that some scripts and emoji need, which may follow any character that isn't ASCII. Names that are already stored are still shown, found and mailed.
+
+Other names can still look alike, as `B1` does with a Latin or a Cyrillic first letter. A boiler's name matches only as it was typed, including its case and how its accents were typed. So `é` as one character doesn't match `e` followed by a separate accent.
 
 `date` can't be compared with a time or with `taken_at`, on either side or by `in`. That gets a 400, so compare it with a plain date such as `2026-03-01`, or use `taken_at`.
 
@@ -176,6 +178,7 @@ On every request, the server checks that each sample that a reply shows to a che
 - That a search with an unknown parameter or level, or a wrong use of `ratio` or `date`, is refused.
 - That a `next` gives the rest of its own sort order, and is refused with any other.
 - That a search by ratio gives each matching sample once, in order, and as many as its count says, including samples that an earlier build stored. Tests compare it with a model and with exact fractions.
+- Which names are accepted. One test tries every character.
 - Sign-in, filters, sorting, paging, the totals that counts give, saved searches and retries.
 - The daily mail: which samples it has, whom it reaches and when, including through crashes, outages, refusals, full mailboxes and a change of chemists. One test compares it with a model, on generated runs of days. It's tested against a fake relay, and not a real one.
 - That a backlog delays only its own plant's mail, and that entries delay none. slow/backlog.py times that with 600,000 samples. It takes minutes, so it's run by hand, as its first lines show.

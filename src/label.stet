@@ -2,7 +2,7 @@
 import unicode
 
 // It's one line, so that it can't pass for other lines of a mail. It has no space around it and
-// nothing hidden in it, so that two boilers can't both look like "B1".
+// nothing hidden in it, since a search for "B1" would miss a boiler that only looks like that.
 pub type Label = Text
   where is_label(it), "must be one line of 1 to 100 characters, with no space at either end",
     not hides_a_char(it), "can't have an invisible character"
@@ -17,11 +17,17 @@ fn is_label(text: Str) -> Bool {
 fn hides_a_char(text: Str) -> Bool {
   var follows_ascii = true
   for c in text.chars {
-    if unicode.is_default_ignorable(c) and (follows_ascii or not shapes_text(c)) { return true }
+    if is_invisible(c) and (follows_ascii or not shapes_text(c)) { return true }
     follows_ascii = Int(c) < 128
   }
 
   false
+}
+
+const blank_braille_cell: Char = '\u{2800}'
+
+fn is_invisible(c: Char) -> Bool {
+  unicode.is_default_ignorable(c) or unicode.category(c) is :format or c == blank_braille_cell
 }
 
 fn shapes_text(invisible: Char) -> Bool {

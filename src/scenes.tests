@@ -113,11 +113,11 @@ pub fn post_search(client: TestClient, name: Str, filter: Str, sort: Str = "") -
 }
 
 // What a comparison may be put inside, at X. None of these changes which samples it matches.
-pub table Setting   | text: Str {
-  twice_negated | "not (not (X))"
-  after_and     | "ph > 0 and (X)"
-  before_or     | "(X) or ph < 0"
-  never_reached | "(X) and (true or (X))"
+pub table Setting | text: Str {
+  twice_negated   | "not (not (X))"
+  after_and       | "ph > 0 and (X)"
+  before_or       | "(X) or ph < 0"
+  never_reached   | "(X) and (true or (X))"
 }
 
 pub type Settings = List<Setting> where it.size <= 4
