@@ -76,23 +76,22 @@ table Operator | text: Str | sides: [Int] {
 }
 
 test "wherever dates and times are compared, the answer is right or it's refused" (
+  operator: Operator,
   settings: Settings,
 ) {
   set_time_limit(120s)
   with_five_mornings(ann => {
     for (left, right) in Term.all.flat_map(left => Term.all.map(right => (left, right))) {
       has_date = [left, right].any(term => term is :date | :quoted_date)
-      for operator in Operator.all {
-        takes_list = operator is :one_of | :none_of
-        if takes_list and right.is_field { continue }
-        rest = if takes_list { "(1999-01-01, {right.text})" } else { copy right.text }
-        reply = count(ann, put_inside("{left.text} {operator.text} {rest}", settings))
-        if has_date and (left.is_time or right.is_time) {
-          expect_refused(reply)
-        } else {
-          signs = List.filled_by(5, day => (left.on_day(day) - right.on_day(day)).sign())
-          expect reply.int_at("count") == signs.count(sign => operator.sides.has(sign))
-        }
+      takes_list = operator is :one_of | :none_of
+      if takes_list and right.is_field { continue }
+      rest = if takes_list { "(1999-01-01, {right.text})" } else { copy right.text }
+      reply = count(ann, put_inside("{left.text} {operator.text} {rest}", settings))
+      if has_date and (left.is_time or right.is_time) {
+        expect_refused(reply)
+      } else {
+        signs = List.filled_by(5, day => (left.on_day(day) - right.on_day(day)).sign())
+        expect reply.int_at("count") == signs.count(sign => operator.sides.has(sign))
       }
     }
   })
