@@ -146,6 +146,17 @@ def check_largest_requests(token, total):
         assert call(token, "/samples", status=400, filter=filter)["field"] == "ph_level"
     for filter in ["not " * 7_000 + 'ph_level = "low"', "a." * 15_000 + 'ph_level = "low"']:
         call(token, "/samples", status=400, filter=filter)
+
+    many_dates = "date not in (" + "1999-01-01," * 490
+    assert call(token, "/samples/count", filter=many_dates + "1999-01-02)")["count"] == total
+    for filter in [many_dates + "1999-01-02T00:00:00Z)", "not " * 40 + "date < taken_at"]:
+        assert call(token, "/samples", status=400, filter=filter)["field"] == "date"
+
+    next = call(token, "/samples", sort="ph," * 490 + "id", limit=1)["next"]
+    call(token, "/samples", status=400, sort="ph," * 490 + "-id", after=next)
+    for after in [next[:cut] for cut in range(1, 40)] + [next + "x" * 20_000]:
+        call(token, "/samples", status=400, sort="ph," * 490 + "id", after=after)
+
     call(token, "/samples", status=400, **{f"p{n}": "" for n in range(4_000)})
     call(token, "/samples", status=400, **{"p" * 30_000: ""})
 
