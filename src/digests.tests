@@ -130,7 +130,8 @@ test "a stored name that would now be refused is still shown, found and mailed" 
     with db.Pool = db.new_pool(), db.Db = test_db.of_scene() {
       db.transaction(tx => tx.execute("""
         insert into sample
-        select (jsonb_populate_record(sample, jsonb_build_object('id', 7, 'boiler', {boiler}::text))).*
+        select (jsonb_populate_record(
+          sample, jsonb_build_object('id', 7, 'boiler', {boiler}::text))).*
         from sample
         """))
     }
@@ -477,6 +478,7 @@ test "a mail that waits for a full mailbox goes to a new chemist the next mornin
     skip_to("2027-03-05T06:00:00Z")
     expect is_caught_up() and dated_mails(since, "ann") == both
     expect since.outgoing_calls("MAIL").size == 4
+    expect Set.of(since.outgoing_calls("MAIL").map(call => call.header("message-id"))).size == 4
   })
 }
 

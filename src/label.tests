@@ -59,7 +59,7 @@ test "each character is refused if it's a blank, in any script, and accepted if 
       }
 
       is_joiner = code is 0x200c | 0x200d
-      for text in ["Кот{c}ёл", "Котёл{c}"] { expect (Label.of(copy text) is not none) == is_joiner }
+      for text in ["Ко{c}тёл", "Кот{c}"] { expect (Label.of(copy text) is not none) == is_joiner }
     } else if "LMNPS".has(unicode.category(c).label[0]) and not unicode.is_default_ignorable(c) {
       expect Label.of("B{c}") is not none
     }
