@@ -88,9 +88,11 @@ None.
 - A plant's first mail is the morning after it's added. One that's overdue when the server starts is
   sent at once.
 - A mail goes within a minute of 06:00, whoever is entering samples, and entries are accepted
-  meanwhile. A backlog delays its own plant's mail, by about 25 seconds for 600,000 flagged samples
-  on four cores, so one of over a million can take longer than that minute. Each copy of the server
-  makes four plants' mails at once, so it takes four backlogs to delay another plant's.
+  meanwhile. A backlog delays its own plant's mail. On four cores, 600,000 flagged samples take
+  about 25 seconds, and two such backlogs in a table of 1.8 million take nearly the whole minute. A
+  larger load's mail is later than that, but still goes.
+- Each copy of the server makes four plants' mails at once, so it takes four backlogs on one morning
+  to keep another plant's mail waiting.
 - Each of a plant's chemists gets their own copy, unless they're removed before it's sent. While a
   plant has no chemist, its flagged samples wait for the next one.
 - A flagged sample that's entered after its day's mail goes in the next one, under its own heading.

@@ -110,7 +110,7 @@ A level can only be compared by `=`, `!=` or `in`, with its own values in lower 
 
 A sample's `ratio` is rounded for display, but filters and sort orders use the exact fraction, as the flag does. So one that's shown as 2.800 can be `high` for a limit of 2.80, and then `ratio > 2.8` finds it. `ratio` can only be compared by `<`, `<=`, `>` or `>=`, with a number or a numeric field, on either side. Any other use gets a 400 that lists those. For a sample with no ratio, every such comparison is false and `not` of one is true. Those samples sort after the rest, by both `ratio` and `-ratio`.
 
-The mail goes out within a minute of 06:00 by the plant's clocks, if there's anything to report, even while old records are being loaded. Until the relay has taken some chemist's copy, it goes out again each morning, to each of the plant's chemists who has no copy waiting.
+The mail goes out within a minute of 06:00 by the plant's clocks, if there's anything to report, even while old records are being loaded. NOTES.md says how large a backlog that allows. Until the relay has taken some chemist's copy, it goes out again each morning, to each of the plant's chemists who has no copy waiting.
 
 ## What's proved, and what's tested
 
@@ -181,4 +181,4 @@ On every request, the server checks that each sample that a reply shows to a che
 - Which names are accepted. One test tries every character.
 - Sign-in, filters, sorting, paging, the totals that counts give, saved searches and retries.
 - The daily mail: which samples it has, whom it reaches and when, including through crashes, outages, refusals, full mailboxes and a change of chemists. One test compares it with a model, on generated runs of days. It's tested against a fake relay, and not a real one.
-- That a backlog delays only its own plant's mail, and that entries delay none. slow/backlog.py times that with 600,000 samples. It takes minutes, so it's run by hand, as its first lines show.
+- That up to three plants' backlogs delay only their own mail, and that entries delay none. slow/backlog.py times that with 600,000 samples. It takes minutes, so it's run by hand, as its first lines show.
