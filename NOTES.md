@@ -88,9 +88,9 @@ None.
 - A plant's first mail is the morning after it's added. One that's overdue when the server starts is
   sent at once.
 - A mail goes within a minute of 06:00, whoever is entering samples, and entries are accepted
-  meanwhile. A backlog delays its own plant's mail. On four cores, 600,000 flagged samples take
-  about 25 seconds, and two such backlogs in a table of 1.8 million take nearly the whole minute. A
-  larger load's mail is later than that, but still goes.
+  meanwhile. A backlog delays its own plant's mail. On four cores, 600,000 flagged samples take 25
+  to 45 seconds, and two such backlogs in a table of 1.8 million take nearly the whole minute. A
+  larger load can make that one mail later than the minute.
 - Each copy of the server makes four plants' mails at once, so it takes four backlogs on one morning
   to keep another plant's mail waiting.
 - Each of a plant's chemists gets their own copy, unless they're removed before it's sent. While a
