@@ -2,7 +2,11 @@
 
 ## Open questions for the owner
 
-None.
+**Should a copy of the mail that gets `550 5.4.5`, for a spent quota, be retried the same day?** The
+ticket to tidy up says that it already is, in its case 7. But the program from before that ticket,
+built with today's Stet, takes it as a refusal, just like `550 5.1.1`. The ticket also says to change
+no behavior, so it's still a refusal, and a mail that nobody got waits for the next morning. To retry
+it, leave that reply out where `send` returns `:refused`.
 
 ## Rules that must always hold
 
@@ -97,9 +101,9 @@ None.
   plant has no chemist, its flagged samples wait for the next one.
 - A flagged sample that's entered after its day's mail goes in the next one, under its own heading.
 - A mail lists up to 1,000 samples, with the latest dates first, and says how many more there are.
-- A copy that the relay defers, or that can't be sent because the relay is down or won't let us sign
-  in, is retried every few minutes. Any other 5xx reply refuses the copy. That's logged, and the
-  copy isn't tried again that day.
+- A copy is retried every few minutes if the relay is down, defers it, asks us to sign in (530), or
+  turns us away as we connect or sign in. Any other 5xx reply to its sender, its address or its text
+  refuses the copy. That's logged, and the copy isn't tried again that day.
 - A mail is sent once the relay has taken any chemist's copy. It's then never offered again, even to
   a chemist whose copy was refused.
 - Each morning, a mail that the relay has taken for nobody goes to each of the plant's chemists who
@@ -107,3 +111,5 @@ None.
   mail. One that an earlier build gave up isn't sent.
 - A copy that's waiting is still retried once another chemist has got theirs.
 - A crash just after the relay takes or refuses a copy can have that copy offered again.
+- After an upgrade from the first build, a retry of a sample that it stored can be stored twice,
+  despite rule 6, and a mail that it delivered can be sent again.
