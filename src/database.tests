@@ -5,16 +5,16 @@ import sql
 import server/scenarios
 import server/test_db
 import ./chemistry { Level, stand_ins }
-import ./scenes { Entry, add_chemist, enter, admin, post_table, set_up_plant, table_a, with_server }
+import ./scenes {
+  Entry, add_chemist, admin, copy_sample, enter, post_table, run_sql, set_up_plant, table_a,
+  with_server,
+}
 
 with scenarios
 
 // Returns the database's reason for refusing the statement, or none if it was committed.
 fn refusal(statement: sql.Statement) -> Text? {
-  with db.Pool = db.new_pool(), db.Db = test_db.of_scene() {
-    db.transaction(tx => tx.execute(statement)) catch e { return "{e.detail()}" }
-  }
-
+  run_sql(statement) catch e { return "{e.detail()}" }
   none
 }
 
@@ -24,12 +24,7 @@ fn breaks(rule: Str, statement: sql.Statement) -> Bool {
 
 // Adds a copy of the first sample, with the columns that are in this JSON object changed.
 fn insert_copy(changes: Str) -> sql.Statement {
-  """
-    insert into sample
-    select (jsonb_populate_record(
-      sample, jsonb_build_object('id', -(select count(*) from sample)) || {changes}::jsonb)).*
-    from sample where id > 0 order by id limit 1
-    """
+  copy_sample([-test_db.rows("select id from sample").size], changes)
 }
 
 // Ann has entered it. Her account is 2, Al's at the same plant is 3, and Bo's at another is 4.
@@ -193,11 +188,6 @@ test "the database refuses to edit a table, or to change which one a sample is u
 // An older build that's still serving would send this. A 400 would tell its client not to retry.
 test "a sample with the wrong band is refused as the server's fault, and not the client's" {
   with_a_sample(() => {
-    with db.Pool = db.new_pool(), db.Db = test_db.of_scene() {
-      expect db.transaction(tx => tx.execute(insert_copy(`{"band_table":1}`))) fails error.Error {
-        status: 500,
-        ..,
-      }
-    }
+    expect run_sql(insert_copy(`{"band_table":1}`)) fails error.Error { status: 500, .. }
   })
 }

@@ -1,7 +1,7 @@
-import server/db
 import server/scenarios { Reply, TestClient }
-import server/test_db
-import ./scenes { Settings, post_search, post_trial, put_inside, with_five_mornings }
+import ./scenes {
+  Settings, post_search, post_trial, put_inside, save_old_search, with_five_mornings,
+}
 
 with scenarios
 
@@ -38,14 +38,7 @@ test "comparing `date` with a time is refused in a list, a count or a trial, and
 
 test "a search that was saved with such a filter is refused when it's run, and can be deleted" {
   with_five_mornings(ann => {
-    with db.Pool = db.new_pool(), db.Db = test_db.of_scene() {
-      db.transaction(tx => tx.execute("""
-        insert into search (account_id, name, filter, sort)
-        values (2, 'Old', 'date >= 2026-03-01T00:00:00-06:00', '')
-        """))
-    }
-
-    path = "/searches/{ann.get("/searches").int_at("items.0.id")}"
+    path = save_old_search(ann, "date >= 2026-03-01T00:00:00-06:00")
     for end in ["count", "samples"] { expect_refused(ann.get("{path}/{end}")) }
     expect ann.delete(path).status() == 204
   })

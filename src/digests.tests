@@ -7,8 +7,8 @@ import server/scenarios {
 import server/test_db
 import ./database
 import ./scenes {
-  Entry, add_chemist, add_corporate, admin, enter, post_sample, set_up_plant, with_database,
-  with_samples_from_other_brackets, with_server,
+  Entry, add_chemist, add_corporate, admin, copy_sample, enter, post_sample, run_sql, set_up_plant,
+  with_database, with_samples_from_other_brackets, with_server,
 }
 
 with scenarios
@@ -21,10 +21,7 @@ fn skip_to(at: Str) {
 
 // Moves each plant's next morning to a time that has passed, and gives the jobs time to run.
 fn make_due(at: Str) {
-  with db.Pool = db.new_pool(), db.Db = test_db.of_scene() {
-    db.transaction(tx => tx.execute("update plant set digest_due_at = {at}::text::timestamptz"))
-  }
-
+  run_sql("update plant set digest_due_at = {at}::text::timestamptz")
   wait(5s)
 }
 
@@ -127,15 +124,7 @@ test "a stored name that would now be refused is still shown, found and mailed" 
   with_server(() => {
     (ann, since, boiler) = (north_chemist(), checkpoint(), "B1\u{2800}")
     _ = flag(ann)
-    with db.Pool = db.new_pool(), db.Db = test_db.of_scene() {
-      db.transaction(tx => tx.execute("""
-        insert into sample
-        select (jsonb_populate_record(
-          sample, jsonb_build_object('id', 7, 'boiler', {boiler}::text))).*
-        from sample
-        """))
-    }
-
+    run_sql(copy_sample([7], json.object().put("boiler", boiler).finish()))
     expect ann.get("/samples/7").text_at("boiler") == boiler
     found = ann.get("/samples?filter={"boiler = '{boiler}'".percent_encode()}")
     expect found.int_at("items.size") == 1 and found.text_at("items.0.boiler") == boiler
@@ -226,14 +215,7 @@ test "a mail lists at most 1,000 samples, with the previous day's first" {
   with_server(() => {
     (ann, since) = (north_chemist(), checkpoint())
     _ = flag(ann, "2026-01-01T00:00:00Z")
-    with db.Pool = db.new_pool(), db.Db = test_db.of_scene() {
-      db.transaction(tx => tx.execute("""
-        insert into sample
-        select (jsonb_populate_record(sample, jsonb_build_object('id', -n))).*
-        from sample, generate_series(1, 1001) n
-        """))
-    }
-
+    run_sql(copy_sample(List.filled_by(1_001, n => -1 - n)))
     id = flag(ann)
     skip_to("2027-03-02T06:00:00Z")
     body = last_as_reply(since.outgoing_calls("MAIL")).body
@@ -514,6 +496,12 @@ test "a copy that's refused as the morning begins doesn't keep the mail from ano
   })
 }
 
+fn queue_copy(delivery: Delivery) {
+  with db.Pool = db.new_pool(), db.Db = test_db.of_scene() {
+    db.transaction(tx => Deliveries {}.add(edit tx, "north", delivery))
+  }
+}
+
 // The mail of the 24th was sent to Ann, and the 25th's was sent to Al and is queued for Ann. The
 // 26th's is queued for both, the 27th's is older than the table of digests, and the 28th's waits.
 test "of the mails that an earlier build left, just those that nobody got are offered again" {
@@ -532,13 +520,9 @@ test "of the mails that an earlier build left, just those that nobody got are of
 
   before_outcomes = database.Migrations.steps[..21]
   with_database(before_outcomes, inserts, autostart: false, () => {
-    with db.Pool = db.new_pool(), db.Db = test_db.of_scene() {
-      db.transaction(
-        tx => for (account, day) in [(2, 25), (2, 26), (3, 26), (2, 27)] {
-          date = Date { year: 2027, month: 2, day }
-          Deliveries {}.add(edit tx, "north", Delivery { account, date })
-        }
-      )
+    for (account, day) in [(2, 25), (2, 26), (3, 26), (2, 27)] {
+      date = Date { year: 2027, month: 2, day }
+      queue_copy(Delivery { account, date })
     }
 
     since = checkpoint()

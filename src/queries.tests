@@ -1,13 +1,12 @@
 import tasks
 import server/scenarios { Reply, TestClient, checkpoint, served_routes, set_peer, wait }
-import server/test_db
 import ./chemistry { bracket }
 import ./database
 import ./label { Label }
 import ./scenes {
-  Cast, Entry, Settings, put_inside, add_chemist, add_corporate, admin, enter, ids_on_all_pages,
-  post_sample, post_search, post_trial, set_up_plant, with_database, with_five_mornings,
-  with_server, with_token, with_two_plants,
+  Cast, Entry, Settings, add_chemist, add_corporate, admin, enter, ids_on_all_pages, post_sample,
+  post_search, post_trial, put_inside, save_old_search, set_up_plant, with_database,
+  with_five_mornings, with_server, with_token, with_two_plants,
 }
 
 with scenarios
@@ -314,14 +313,7 @@ test "real levels are matched and sorted by, and an unknown plant or boiler matc
 
 test "a search that was saved with a bad level is refused when it's run, and can be deleted" {
   with_one_high_sample(ann => {
-    with db.Pool = db.new_pool(), db.Db = test_db.of_scene() {
-      db.transaction(tx => tx.execute("""
-        insert into search (account_id, name, filter, sort)
-        values (2, 'Old', 'ratio_level = "HIGH"', '')
-        """))
-    }
-
-    path = "/searches/{ann.get("/searches").int_at("items.0.id")}"
+    path = save_old_search(ann, `ratio_level = "HIGH"`)
     for end in ["count", "samples"] { expect_level_refused(ann.get("{path}/{end}"), "ratio_level") }
     expect ann.delete(path).status() == 204
   })

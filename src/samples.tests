@@ -3,8 +3,8 @@ import tasks
 import server/scenarios { TestClient, checkpoint, move_clock }
 import server/test_db
 import ./scenes {
-  Entry, add_chemist, add_corporate, admin, enter, ids_on_all_pages, post_sample, set_up_plant,
-  with_samples_from_other_brackets, with_server,
+  Entry, add_chemist, add_corporate, admin, copy_sample, enter, ids_on_all_pages, post_sample,
+  run_sql, set_up_plant, with_samples_from_other_brackets, with_server,
 }
 
 with scenarios
@@ -160,13 +160,7 @@ test "a sample whose id is taken gets another" {
 
     // This takes each id that ends in 007, for the next two seconds.
     now = checkpoint().at
-    with db.Pool = db.new_pool(), db.Db = test_db.of_scene() {
-      db.transaction(tx => tx.execute("""
-        insert into sample
-        select (jsonb_populate_record(sample, jsonb_build_object('id', ({now} + n) * 1000 + 7))).*
-        from sample, generate_series(1, 2000) n
-        """))
-    }
+    run_sql(copy_sample(List.filled_by(2_000, n => (now + 1 + n) * 1_000 + 7)))
 
     for digits in [7, 7, 8] { Random.below.answer_next(digits) }
     id = enter(ann, Entry { boiler: "B2" })

@@ -128,6 +128,33 @@ pub fn put_inside(comparison: Str, settings: Settings) -> Text {
   filter
 }
 
+// ## The test's own statements
+
+// This can't take a closure, since that would use the `Db` from where it's written. So a test that
+// needs the transaction itself has a `with` of its own.
+pub fn run_sql(statement: sql.Statement) {
+  with db.Pool = db.new_pool(), db.Db = test_db.of_scene() {
+    db.transaction(tx => tx.execute(statement))
+  }
+}
+
+// Adds a copy of the first sample that was entered, under each of these ids. `changes` is a JSON
+// object of other columns to change.
+pub fn copy_sample(ids: List<Int>, changes: Str = `{}`) -> sql.Statement {
+  """
+    insert into sample
+    select (jsonb_populate_record(sample, jsonb_build_object('id', new_id) || {changes}::jsonb)).*
+    from sample, unnest({ids}::int8[]) new_id
+    where id = (select min(id) from sample where id > 0)
+    """
+}
+
+// Saves a search for Ann without checking it, as an earlier build might have. Returns its path.
+pub fn save_old_search(ann: TestClient, filter: Str) -> Text {
+  run_sql("insert into search (account_id, name, filter, sort) values (2, 'Old', {filter}, '')")
+  "/searches/{ann.get("/searches").int_at("items.0.id")}"
+}
+
 // ## Tables of bands
 
 pub const table_a: List<Bracket> = [

@@ -1,8 +1,7 @@
 import tasks
 import server/scenarios
-import server/test_db
 import ./scenes {
-  Entry, add_chemist, add_corporate, enter, ids_on_all_pages, post_search, set_up_plant,
+  Entry, add_chemist, add_corporate, enter, ids_on_all_pages, post_search, run_sql, set_up_plant,
   with_server,
 }
 
@@ -53,12 +52,10 @@ test "a search that can't be run isn't saved, and nor is a second with the same 
 test "searches that are saved at once can't pass the limit" {
   with_server(() => {
     cy = add_corporate("cy")
-    with db.Pool = db.new_pool(), db.Db = test_db.of_scene() {
-      db.transaction(tx => tx.execute("""
-        insert into search (account_id, name, filter, sort)
-        select 2, 'old ' || n, '', '' from generate_series(1, 199) n
-        """))
-    }
+    run_sql("""
+      insert into search (account_id, name, filter, sort)
+      select 2, 'old ' || n, '', '' from generate_series(1, 199) n
+      """)
 
     statuses = tasks.map_index(3, i => post_search(cy, "new {i}", "out_of_band").status())
     expect statuses.sorted() == [201, 409, 409]
