@@ -5,8 +5,8 @@ import server/scenarios {
 import server/test_db
 import ./chemistry { Bracket, Hundredths, bracket, stand_ins }
 import ./scenes {
-  Cast, Entry, sample_w, add_corporate, admin, enter, ids_on_all_pages, post_sample, post_table,
-  sample_h, table_a, table_b, table_body, with_server, with_two_plants,
+  Cast, Entry, add_corporate, admin, count_of, enter, ids_on_all_pages, post_sample, post_table,
+  sample_h, sample_w, table_a, table_b, table_body, with_server, with_two_plants,
 }
 
 with scenarios
@@ -93,10 +93,6 @@ fn judged(sample: Reply) -> (Text, Int) {
   (sample.text_at("ratio_level"), sample.int_at("band_table"))
 }
 
-fn count(client: TestClient, filter: Str) -> Int {
-  client.get("/samples/count?filter={filter.percent_encode()}").int_at("count")
-}
-
 test "a sample is judged and mailed by the table in force at its plant when it was taken" {
   with_two_plants(cast => {
     Cast { ann, sam, cy } = cast
@@ -106,7 +102,7 @@ test "a sample is judged and mailed by the table in force at its plant when it w
     expect judged(h) == ("within", a) and h.json_at("out_of_band") == "false"
     expect judged(w) == ("low", a)
     expect judged(post_sample(sam, sample_h(march))) == ("high", 0)
-    expect count(ann, "band_table = 0") == 1 and count(cy, "band_table = 0") == 2
+    expect count_of(ann, "band_table = 0") == 1 and count_of(cy, "band_table = 0") == 2
     expect ids_on_all_pages(ann, "/samples?sort=-band_table")[..2]
       == [w, h].map(it => it.int_at("id"))
 

@@ -7,8 +7,8 @@ import server/scenarios {
 import server/test_db
 import ./database
 import ./scenes {
-  Entry, add_chemist, add_corporate, admin, copy_sample, enter, post_sample, run_sql, set_up_plant,
-  with_database, with_samples_from_other_brackets, with_server,
+  Entry, add_chemist, add_corporate, admin, copy_sample, enter, north_chemist, post_sample, run_sql,
+  set_up_plant, with_database, with_samples_from_other_brackets, with_server,
 }
 
 with scenarios
@@ -27,11 +27,6 @@ fn make_due(at: Str) {
 
 fn flag(chemist: TestClient, taken_at: Str = "2027-03-01T08:00:00Z") -> Int {
   enter(chemist, Entry { taken_at, ph: 10.5 })
-}
-
-fn north_chemist(time_zone: Str = "UTC") -> TestClient {
-  set_up_plant("north", time_zone)
-  add_chemist("ann", "north")
 }
 
 fn ids_in(body: Str) -> List<Int> {

@@ -4,9 +4,10 @@ import ./chemistry { bracket }
 import ./database
 import ./label { Label }
 import ./scenes {
-  Cast, Entry, Settings, add_chemist, add_corporate, admin, enter, ids_on_all_pages, post_sample,
-  post_search, post_trial, put_inside, save_old_search, set_up_plant, with_database,
-  with_five_mornings, with_server, with_token, with_two_plants,
+  Cast, Entry, Operator, Settings, add_chemist, add_corporate, admin, count_of, enter,
+  expect_refused, get_count, ids_on_all_pages, post_sample, post_search, post_trial, put_inside,
+  save_old_search, set_up_plant, with_database, with_five_mornings, with_server, with_token,
+  with_two_plants,
 }
 
 with scenarios
@@ -192,11 +193,6 @@ fn with_one_high_sample(scene: fn(TestClient)) {
   })
 }
 
-fn expect_refused(reply: Reply, field: Str) {
-  expect reply.status() == 400 and reply.text_at("field") == field
-  expect reply.text_at("error").starts_with("{field}: ")
-}
-
 test "a search with an unknown parameter is refused, though a count takes a list's" {
   with_one_high_sample(ann => {
     expect_refused(ann.get("/samples/count?out_of_band=true"), "out_of_band")
@@ -264,14 +260,13 @@ test "each search takes just its own parameters, wherever they are in the query"
 }
 
 fn expect_level_refused(reply: Reply, field: Str) {
-  expect_refused(reply, field)
   values = if field == "ph_level" {
     `"low", "within" or "high"`
   } else {
     `"low", "within", "high" or "undefined"`
   }
 
-  expect reply.text_at("error").ends_with(values)
+  expect_refused(reply, field, values)
 }
 
 test "a filter with a level that doesn't exist, or that puts levels in order, isn't run or saved" {
@@ -304,7 +299,7 @@ test "real levels are matched and sorted by, and an unknown plant or boiler matc
       (`boiler = "HIGH"`, 0),
       (`plant = "nowhere"`, 0),
     ] {
-      expect ann.get("/samples/count?filter={filter.percent_encode()}").int_at("count") == total
+      expect count_of(ann, filter) == total
     }
 
     expect ann.get("/samples?sort=ratio_level").text_at("items.0.ratio_level") == "high"
@@ -378,7 +373,7 @@ test "wherever a level is compared, the answer is right or it's refused" (settin
     for (field, count) in [("ratio_level", 4), ("ph_level", 3)] {
       for (comparison, matched) in comparisons_of(field, levels[..count]) {
         filter = put_inside(comparison, settings)
-        reply = ann.get("/samples/count?filter={filter.percent_encode()}")
+        reply = get_count(ann, filter)
         if matched is some(wanted) {
           expect reply.int_at("count") == entered.count(sample => wanted.has(sample.text_at(field)))
         } else {
@@ -634,26 +629,20 @@ const limits: [i128; 5] = [
   41_309_699_828_198_782_079_165,
 ]
 
-table Sign | text: Str | sides: [Int] {
-  less     | "<"       | [-1]
-  at_most  | "<="      | [-1, 0]
-  greater  | ">"       | [1]
-  at_least | ">="      | [0, 1]
-}
-
+type Inequality = Operator where it is :less | :at_most | :greater | :at_least
 type LimitAt = Int where 0 <= it < 5
-data Condition { sign: Sign, at: LimitAt, is_reversed: Bool, is_negated: Bool }
+data Condition { operator: Inequality, at: LimitAt, is_reversed: Bool, is_negated: Bool }
 
 fn Condition.filter(self) -> Text {
   limit = "{limits[@at]}e-22"
   (left, right) = if @is_reversed { (limit[..], "ratio"[..]) } else { ("ratio"[..], limit[..]) }
-  "{if @is_negated { "not" } else { "" }} ({left} {@sign.text} {right})"
+  "{if @is_negated { "not" } else { "" }} ({left} {@operator.text} {right})"
 }
 
 fn Condition.matches(self, sample: Modeled) -> Bool {
   one: i128 = 10_000_000_000_000_000_000_000
   side = sign(one * sample.sodium * 94_971 - limits[@at] * sample.phosphate * 22_990)
-  is_true = sample.phosphate > 0 and @sign.sides.has(if @is_reversed { -side } else { side })
+  is_true = sample.phosphate > 0 and @operator.sides.has(if @is_reversed { -side } else { side })
   is_true != @is_negated
 }
 

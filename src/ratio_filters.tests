@@ -1,13 +1,11 @@
 import json
 import server/scenarios { Reply }
-import ./scenes { post_sample, post_search, post_trial, with_two_plants }
+import ./scenes { expect_refused, get_count, post_sample, post_search, post_trial, with_two_plants }
 
 with scenarios
 
-fn expect_refused(reply: Reply) {
-  expect reply.status() == 400 and reply.text_at("field") == "ratio"
-  expect reply.text_at("error").starts_with("ratio: ")
-  expect reply.text_at("error").contains("<, <=, > or >=")
+fn expect_ratio_refused(reply: Reply) {
+  expect_refused(reply, "ratio", "<, <=, > or >=, with a number or a numeric field")
 }
 
 test "any other use of the ratio is refused in a list, a count or a trial, and isn't saved" {
@@ -35,11 +33,11 @@ test "any other use of the ratio is refused in a list, a count or a trial, and i
       "ratio > 2 and (true or not (ph > 0 and ratio = 3))",
     ] {
       for path in ["/samples", "/samples/count"] {
-        expect_refused(cast.ann.get("{path}?filter={filter.percent_encode()}"))
+        expect_ratio_refused(cast.ann.get("{path}?filter={filter.percent_encode()}"))
       }
 
-      expect_refused(post_trial(cast.ann, filter: filter))
-      expect_refused(post_search(cast.ann, "Bad", filter))
+      expect_ratio_refused(post_trial(cast.ann, filter: filter))
+      expect_ratio_refused(post_search(cast.ann, "Bad", filter))
     }
 
     expect cast.ann.get("/searches").int_at("items.size") == 0
@@ -53,11 +51,11 @@ test "the ratio can be compared with just those fields that a sample shows as nu
     ratio = shown.at("ratio").float()
     for member in shown.root().entries() {
       for filter in ["ratio < {member.name}", "{member.name} > ratio"] {
-        reply = cast.ann.get("/samples/count?filter={filter.percent_encode()}")
+        reply = get_count(cast.ann, filter)
         if member.value.as_float() is some(number) {
           expect reply.int_at("count") == Int(ratio < number)
         } else {
-          expect_refused(reply)
+          expect_ratio_refused(reply)
         }
       }
     }

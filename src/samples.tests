@@ -3,16 +3,11 @@ import tasks
 import server/scenarios { TestClient, checkpoint, move_clock }
 import server/test_db
 import ./scenes {
-  Entry, add_chemist, add_corporate, admin, copy_sample, enter, ids_on_all_pages, post_sample,
-  run_sql, set_up_plant, with_samples_from_other_brackets, with_server,
+  Entry, add_chemist, add_corporate, admin, copy_sample, enter, ids_on_all_pages, north_chemist,
+  post_sample, run_sql, set_up_plant, with_samples_from_other_brackets, with_server,
 }
 
 with scenarios
-
-fn north_chemist(time_zone: Str = "UTC") -> TestClient {
-  set_up_plant("north", time_zone)
-  add_chemist("ann", "north")
-}
 
 fn stored_count() -> Size { test_db.rows("select id from sample").size }
 

@@ -74,6 +74,12 @@ pub fn add_chemist(name: Str, plant: Str) -> TestClient {
   add_account(name, fields.put("email", "{name}@example.com"))
 }
 
+// Adds the plant north, and returns Ann, its chemist.
+pub fn north_chemist(time_zone: Str = "UTC") -> TestClient {
+  set_up_plant("north", time_zone)
+  add_chemist("ann", "north")
+}
+
 pub fn add_corporate(name: Str) -> TestClient {
   add_account(name, json.object().put("role", "corporate"))
 }
@@ -110,6 +116,35 @@ pub fn ids_on_all_pages(client: TestClient, path: Str, limit: Int = 2) -> List<I
 pub fn post_search(client: TestClient, name: Str, filter: Str, sort: Str = "") -> Reply {
   body = json.object().put("name", name).put("filter", filter).put("sort", sort)
   client.post("/searches", body.finish())
+}
+
+// ## Filters
+
+pub fn get_count(client: TestClient, filter: Str) -> Reply {
+  client.get("/samples/count?filter={filter.percent_encode()}")
+}
+
+pub fn count_of(client: TestClient, filter: Str) -> Int {
+  get_count(client, filter).int_at("count")
+}
+
+// The reply has to be a 400 that names the field, and ends with the advice.
+pub fn expect_refused(reply: Reply, field: Str, advice: Str = "") {
+  expect reply.status() == 400 and reply.text_at("field") == field
+  expect reply.text_at("error").starts_with("{field}: ")
+  expect reply.text_at("error").ends_with(advice)
+}
+
+// `sides` has the signs of left minus right for which it's true.
+pub table Operator | text: Str | sides: [Int] {
+  equal            | "="       | [0]
+  unequal          | "!="      | [-1, 1]
+  less             | "<"       | [-1]
+  at_most          | "<="      | [-1, 0]
+  greater          | ">"       | [1]
+  at_least         | ">="      | [0, 1]
+  one_of           | "in"      | [0]
+  none_of          | "not in"  | [-1, 1]
 }
 
 // What a comparison may be put inside, at X. None of these changes which samples it matches.
