@@ -52,12 +52,12 @@ test "a chemist can't tell that another plant has entered samples" {
   set_time_limit(5m)
   two_worlds.run(with_server, worlds => {
     for plant in ["north", "south"] { set_up_plant(plant) }
-    (ann, bo) = (add_chemist("ann", "north"), add_chemist("bo", "south"))
+    (ann, sam) = (add_chemist("ann", "north"), add_chemist("sam", "south"))
     search = post_search(ann, "Upsets", "out_of_band").int_at("id")
     _ = enter(ann, Entry { ph: 10.5 })
-    souths = worlds.secretly(owner: bo, outsiders: [ann], () => {
-      for ph in [9.4, 8.5] { _ = enter(bo, Entry { boiler: "B9", ph }) }
-      post_sample(bo.with_header("idempotency-key", "k"), Entry { ph: 10.5 })
+    souths = worlds.secretly(owner: sam, outsiders: [ann], () => {
+      for ph in [9.4, 8.5] { _ = enter(sam, Entry { boiler: "B9", ph }) }
+      post_sample(sam.with_header("idempotency-key", "k"), Entry { ph: 10.5 })
     })
 
     _ = enter(ann.with_header("idempotency-key", "k"), Entry { ph: 10.5 })

@@ -27,12 +27,12 @@ fn insert_copy(changes: Str) -> sql.Statement {
   copy_sample([-test_db.rows("select id from sample").size], changes)
 }
 
-// Ann has entered it. Her account is 2, Al's at the same plant is 3, and Bo's at another is 4.
+// Ann has entered it. Her account is 2, Al's at the same plant is 3, and Sam's at another is 4.
 fn with_a_sample(entry: Entry = Entry {}, scene: fn()) {
   with_server(() => {
     for plant in ["north", "south"] { set_up_plant(plant) }
     _ = enter(add_chemist("ann", "north"), entry)
-    _ = (add_chemist("al", "north"), add_chemist("bo", "south"))
+    _ = (add_chemist("al", "north"), add_chemist("sam", "south"))
     scene()
   })
 }

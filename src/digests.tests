@@ -48,9 +48,9 @@ test "each chemist is mailed their own plant's flagged samples from the day befo
   with_server(() => {
     ann = north_chemist()
     for plant in ["south", "calm"] { set_up_plant(plant) }
-    (bo, di) = (add_chemist("bo", "south"), add_chemist("di", "calm"))
+    (sam, di) = (add_chemist("sam", "south"), add_chemist("di", "calm"))
     _ = (add_chemist("al", "north"), add_corporate("cy"), enter(ann), enter(di))
-    (first, souths) = (flag(ann, "2027-03-01T00:00:00Z"), flag(bo))
+    (first, souths) = (flag(ann, "2027-03-01T00:00:00Z"), flag(sam))
     since = checkpoint()
 
     skip_to("2027-03-02T05:59:00Z")
@@ -59,8 +59,8 @@ test "each chemist is mailed their own plant's flagged samples from the day befo
 
     skip_to("2027-03-02T06:00:00Z")
     expect mailed(since, "ann") == [[first, last]] and mailed(since, "al") == [[first, last]]
-    expect mailed(since, "bo") == [[souths]]
-    expect last_as_reply(since.outgoing_calls("MAIL bo@example.com")).header("subject")
+    expect mailed(since, "sam") == [[souths]]
+    expect last_as_reply(since.outgoing_calls("MAIL sam@example.com")).header("subject")
       == "Plant south, 2027-03-01: 1 sample out of band"
     expect since.outgoing_calls("MAIL").size == 3
 
@@ -169,7 +169,7 @@ test "a waiting mail goes to the plant's next chemists if all that it was for ar
     skip_to("2027-03-03T06:00:00Z")
     set_up_plant("south")
     (di, _, _) =
-      (add_chemist("di", "north"), add_chemist("ed", "north"), add_chemist("bo", "south"))
+      (add_chemist("di", "north"), add_chemist("ed", "north"), add_chemist("sam", "south"))
     later = flag(di, "2027-03-03T05:00:00Z")
     for day in ["04", "05"] { skip_to("2027-03-{day}T06:00:00Z") }
     for name in ["di", "ed"] { expect mailed(since, name).sorted() == [[id], [later]] }
@@ -252,7 +252,7 @@ test "samples that are entered as the digest is made are each in one digest, wha
 table Site | chemist: Str {
   east     | "ed"
   north    | "ann"
-  south    | "bo"
+  south    | "sam"
 }
 
 // In a test a statement takes no time, so this stands in for a backlog. It has the marking of a
@@ -594,7 +594,7 @@ fn arrange(edit chemists: Map<Person, (Int, TestClient)>, fates: [Fate; 2]) {
 
 fn expect_mail_as_modeled(days: [Day]) {
   for plant in ["north", "south"] { set_up_plant(plant) }
-  (_, since) = (add_chemist("bo", "south"), checkpoint())
+  (_, since) = (add_chemist("sam", "south"), checkpoint())
   var model = Model {}, chemists = Map<Person, (Int, TestClient)>(), flagged = List<Int>()
   good_day = Day { fates: [:taken, :taken], has_upset: false, has_restart: false }
   for at, day in copy days + [good_day] {
@@ -633,7 +633,7 @@ fn expect_mail_as_modeled(days: [Day]) {
   // Whatever the model says, each flagged sample has reached north in one mail, and only north.
   different_mails = Set.of(dated_mails(since, "ann") + dated_mails(since, "bea")).keys()
   expect different_mails.flat_map(((_, ids)) => ids).sorted() == flagged.sorted()
-  expect mailed(since, "bo").is_empty() and is_caught_up()
+  expect mailed(since, "sam").is_empty() and is_caught_up()
 }
 
 test "a mail is offered until a copy is taken, whatever the relay and the admin do" (days: Days) {

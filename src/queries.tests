@@ -5,90 +5,69 @@ import ./database
 import ./label { Label }
 import ./scenes {
   Cast, Entry, Operator, Settings, add_chemist, add_corporate, admin, count_of, enter,
-  expect_refused, get_count, ids_on_all_pages, post_sample, post_search, post_trial, put_inside,
-  save_old_search, set_up_plant, with_database, with_five_mornings, with_server, with_token,
-  with_two_plants,
+  enter_six_samples, expect_refused, get_count, ids_on_all_pages, post_sample, post_search,
+  post_trial, put_inside, save_old_search, set_up_plant, with_database, with_five_mornings,
+  with_server, with_token, with_two_plants,
 }
 
 with scenarios
 
-// `ids` has the samples' ids in the order they were entered. The tests number them from 1.
-data People { north: TestClient, south: TestClient, corporate: TestClient, ids: List<Int> }
-
-// Samples 1, 3, 5 and 6 are north's, and 2 and 4 are south's. 3, 4 and 6 are flagged.
-fn two_plants() -> People {
-  for plant in ["north", "south"] { set_up_plant(plant) }
-  (north, south) = (add_chemist("ann", "north"), add_chemist("bo", "south"))
-  ids: List<Int> = [
-    enter(north, Entry { boiler: "B2", taken_at: "2027-02-27T10:00:00Z" }),
-    enter(south, Entry { boiler: "B1", taken_at: "2027-02-28T10:00:00Z" }),
-    enter(north, Entry { boiler: "B1", taken_at: "2027-02-28T10:00:00Z", ph: 10.5 }),
-    enter(south, Entry { boiler: "B3", taken_at: "2027-02-26T10:00:00Z", ph: 8.5 }),
-    enter(north, Entry { boiler: "B1", taken_at: "2027-02-28T10:00:00Z" }),
-    enter(north, Entry { boiler: "B2", taken_at: "2027-03-01T00:00:00Z", sodium_ug_l: 4_000 }),
-  ]
-
-  People { north, south, corporate: add_corporate("cy"), ids }
-}
-
-// Returns the numbers of the samples on all the pages, after checking that the count agrees.
-fn People.search(self, client: TestClient, filter: Str, sort: Str = "id") -> List<Int> {
+// Returns the samples on all the pages, numbered from 1 by their places in `ids`. It checks that
+// the count agrees.
+fn search(ids: [Int], client: TestClient, filter: Str, sort: Str = "id") -> List<Int> {
   query = "filter={filter.percent_encode()}&sort={sort.percent_encode()}"
   found = ids_on_all_pages(client, "/samples?{query}")
   expect client.get("/samples/count?{query}").int_at("count") == found.size
-  found.map(id => 1 + (@ids.find(id) else panic("nobody entered that sample")))
+  found.map(id => 1 + (ids.find(id) else panic("nobody entered that sample")))
 }
 
 test "samples are filtered by plant, boiler, date and flag" {
-  with_server(() => {
-    people = two_plants()
-    cy = people.corporate
-    expect people.search(cy, "") == [1, 2, 3, 4, 5, 6]
-    expect people.search(cy, `plant = "south"`) == [2, 4]
-    expect people.search(cy, `boiler in ("B2", "B3")`) == [1, 4, 6]
-    expect people.search(cy, "date = 2027-02-28") == [2, 3, 5]
-    expect people.search(cy, "taken_at > 2027-02-28T10:00:00Z") == [6]
-    expect people.search(cy, "out_of_band") == [3, 4, 6]
-    expect people.search(cy, `not out_of_band and plant = "north" and date < 2027-02-28`) == [1]
-    expect people.search(cy, `ratio_level = "high" or ph < ph_min`) == [4, 6]
-    expect people.search(cy, "ph > 9.4") == [3]
+  with_two_plants(cast => {
+    (ids, cy) = (enter_six_samples(cast), cast.cy)
+    expect search(ids, cy, "") == [1, 2, 3, 4, 5, 6]
+    expect search(ids, cy, `plant = "south"`) == [2, 4]
+    expect search(ids, cy, `boiler in ("B2", "B3")`) == [1, 4, 6]
+    expect search(ids, cy, "date = 2027-02-28") == [2, 3, 5]
+    expect search(ids, cy, "taken_at > 2027-02-28T10:00:00Z") == [6]
+    expect search(ids, cy, "out_of_band") == [3, 4, 6]
+    expect search(ids, cy, `not out_of_band and plant = "north" and date < 2027-02-28`) == [1]
+    expect search(ids, cy, `ratio_level = "high" or ph < ph_min`) == [4, 6]
+    expect search(ids, cy, "ph > 9.4") == [3]
   })
 }
 
 test "samples are sorted, with the newest first unless the client says otherwise" {
-  with_server(() => {
-    people = two_plants()
-    cy = people.corporate
-    expect people.search(cy, "", sort: "") == [6, 5, 3, 2, 1, 4]
+  with_two_plants(cast => {
+    (ids, cy) = (enter_six_samples(cast), cast.cy)
+    expect search(ids, cy, "", sort: "") == [6, 5, 3, 2, 1, 4]
 
     // Ties go by id, in the direction of the last key.
-    expect people.search(cy, "", sort: "-plant") == [4, 2, 6, 5, 3, 1]
-    expect people.search(cy, "", sort: "boiler,-date") == [5, 3, 2, 6, 1, 4]
-    expect people.search(cy, "", sort: "-out_of_band,date") == [4, 3, 6, 1, 2, 5]
-    expect cy.get("/samples").json_at("items.0") == cy.get("/samples/{people.ids[5]}").body
+    expect search(ids, cy, "", sort: "-plant") == [4, 2, 6, 5, 3, 1]
+    expect search(ids, cy, "", sort: "boiler,-date") == [5, 3, 2, 6, 1, 4]
+    expect search(ids, cy, "", sort: "-out_of_band,date") == [4, 3, 6, 1, 2, 5]
+    expect cy.get("/samples").json_at("items.0") == cy.get("/samples/{ids[5]}").body
   })
 }
 
 test "no filter puts another plant's samples in a chemist's pages or counts" {
-  with_server(() => {
-    people = two_plants()
-    (north, south) = (people.north, people.south)
+  with_two_plants(cast => {
+    (ids, ann, sam) = (enter_six_samples(cast), cast.ann, cast.sam)
     for filter in ["", "true", `plant = "south" or true`, `plant in ("north", "south")`] {
-      expect people.search(north, filter) == [1, 3, 5, 6] and people.search(south, filter) == [2, 4]
+      expect search(ids, ann, filter) == [1, 3, 5, 6] and search(ids, sam, filter) == [2, 4]
     }
 
-    souths_id = "id = {people.ids[1]}"
+    souths_id = "id = {ids[1]}"
     for filter in [`plant = "south"`, `plant != "north"`, souths_id[..], `boiler = "' or ''='"`] {
-      expect people.search(north, filter).is_empty()
+      expect search(ids, ann, filter).is_empty()
     }
   })
 }
 
 test "someone else's cursor still shows a chemist only their own plant" {
-  with_server(() => {
-    People { north: _, south, corporate, ids } = two_plants()
-    after = corporate.get("/samples?sort=id&limit=2").text_at("next")
-    rest = south.get("/samples?sort=id&after={after}")
+  with_two_plants(cast => {
+    ids = enter_six_samples(cast)
+    after = cast.cy.get("/samples?sort=id&limit=2").text_at("next")
+    rest = cast.sam.get("/samples?sort=id&after={after}")
     expect rest.int_at("items.size") == 1 and rest.int_at("items.0.id") == ids[3]
   })
 }
@@ -419,19 +398,19 @@ const search_routes: [Str; 4] = [
 
 test "slow searches don't hold up a new sample, however many accounts send them" {
   set_time_limit(120s)
-  with_server(() => {
-    People { north, south, .. } = two_plants()
-    searchers = [north] + List.filled_by(each(0, 9), i => add_corporate("engineer-{i}"))
-    expect_no_wait(crowd_of(searchers, each(search_routes)), () => { _ = enter(south) })
+  with_two_plants(cast => {
+    _ = enter_six_samples(cast)
+    searchers = [cast.ann] + List.filled_by(each(0, 9), i => add_corporate("engineer-{i}"))
+    expect_no_wait(crowd_of(searchers, each(search_routes)), () => { _ = enter(cast.sam) })
   })
 }
 
 test "one account's slow searches don't hold up another's" {
   set_time_limit(120s)
-  with_server(() => {
-    People { north, south, .. } = two_plants()
-    crowd = crowd_of([north], each(search_routes))
-    expect_no_wait(crowd, () => { expect south.get("/samples/count").int_at("count") == 2 })
+  with_two_plants(cast => {
+    _ = enter_six_samples(cast)
+    crowd = crowd_of([cast.ann], each(search_routes))
+    expect_no_wait(crowd, () => { expect cast.sam.get("/samples/count").int_at("count") == 2 })
   })
 }
 

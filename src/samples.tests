@@ -136,7 +136,7 @@ test "only chemists enter samples, and another plant's chemist can't read one" {
     expect post_sample(cy).status() == 403 and post_sample(admin()).status() == 403
     expect cy.get("/samples/{id}").status() == 200
     expect add_chemist("al", "north").get("/samples/{id}").status() == 200
-    expect add_chemist("bo", "south").get("/samples/{id}").status() == 404
+    expect add_chemist("sam", "south").get("/samples/{id}").status() == 404
   })
 }
 

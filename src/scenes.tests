@@ -235,6 +235,19 @@ pub fn with_two_plants(scene: fn(Cast)) {
   })
 }
 
+// Returns their ids in the order they were entered. Numbering them from 1, samples 1, 3, 5 and 6
+// are north's, and 2 and 4 are south's. 3, 4 and 6 are flagged.
+pub fn enter_six_samples(cast: Cast) -> List<Int> {
+  [
+    enter(cast.ann, Entry { boiler: "B2", taken_at: "2027-02-27T10:00:00Z" }),
+    enter(cast.sam, Entry { boiler: "B1", taken_at: "2027-02-28T10:00:00Z" }),
+    enter(cast.ann, Entry { boiler: "B1", taken_at: "2027-02-28T10:00:00Z", ph: 10.5 }),
+    enter(cast.sam, Entry { boiler: "B3", taken_at: "2027-02-26T10:00:00Z", ph: 8.5 }),
+    enter(cast.ann, Entry { boiler: "B1", taken_at: "2027-02-28T10:00:00Z" }),
+    enter(cast.ann, Entry { boiler: "B2", taken_at: "2027-03-01T00:00:00Z", sodium_ug_l: 4_000 }),
+  ]
+}
+
 // North is in Chicago. The scene is given Ann, who has entered a sample of each of the boilers B1
 // to B5, taken at 08:00 there on 1 to 5 March 2026, with 3,100 to 3,104 µg/L of sodium.
 pub fn with_five_mornings(scene: fn(TestClient)) {

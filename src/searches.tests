@@ -1,21 +1,20 @@
 import tasks
 import server/scenarios
 import ./scenes {
-  Entry, add_chemist, add_corporate, enter, ids_on_all_pages, post_search, run_sql, set_up_plant,
-  with_server,
+  Cast, Entry, add_corporate, enter, ids_on_all_pages, post_search, run_sql, with_server,
+  with_two_plants,
 }
 
 with scenarios
 
 test "a saved search finds later samples, but only those that its owner may see" {
-  with_server(() => {
-    for plant in ["north", "south"] { set_up_plant(plant) }
-    (ann, bo, cy) = (add_chemist("ann", "north"), add_chemist("bo", "south"), add_corporate("cy"))
+  with_two_plants(cast => {
+    Cast { ann, sam, cy } = cast
     anns = post_search(ann, "Upsets", "out_of_band", sort: "-ph").int_at("id")
     cys = post_search(cy, "Upsets", "out_of_band", sort: "-ph").int_at("id")
     [low, _, highest, high] =
       [8.0, 9.4, 11.0, 10.0].map(ph => enter(ann, Entry { ph })) else panic("there are four")
-    souths = enter(bo, Entry { ph: 10.5 })
+    souths = enter(sam, Entry { ph: 10.5 })
 
     expect ids_on_all_pages(ann, "/searches/{anns}/samples?") == [highest, high, low]
     expect ids_on_all_pages(cy, "/searches/{cys}/samples?") == [highest, souths, high, low]
