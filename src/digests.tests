@@ -7,8 +7,8 @@ import server/scenarios {
 import server/test_db
 import ./database
 import ./scenes {
-  Entry, add_chemist, add_corporate, admin, copy_sample, enter, north_chemist, post_sample, run_sql,
-  set_up_plant, with_database, with_samples_from_other_brackets, with_server,
+  EarlierBuild, Entry, add_chemist, add_corporate, admin, copy_sample, enter, north_chemist,
+  post_sample, run_sql, set_up_plant, with_database, with_samples_from_other_brackets, with_server,
 }
 
 with scenarios
@@ -513,8 +513,7 @@ test "of the mails that an earlier build left, just those that nobody got are of
       """,
   ]
 
-  before_outcomes = database.Migrations.steps[..21]
-  with_database(before_outcomes, inserts, autostart: false, () => {
+  with_database(EarlierBuild.before_mail_outcomes.steps(), inserts, autostart: false, () => {
     for (account, day) in [(2, 25), (2, 26), (3, 26), (2, 27)] {
       date = Date { year: 2027, month: 2, day }
       queue_copy(Delivery { account, date })

@@ -1,13 +1,12 @@
 import tasks
 import server/scenarios { Reply, TestClient, checkpoint, served_routes, set_peer, wait }
 import ./chemistry { bracket }
-import ./database
 import ./label { Label }
 import ./scenes {
-  Cast, Entry, Operator, Settings, add_chemist, add_corporate, admin, count_of, enter,
-  enter_six_samples, expect_refused, get_count, ids_on_all_pages, post_sample, post_search,
-  post_trial, put_inside, save_old_search, set_up_plant, with_database, with_five_mornings,
-  with_server, with_token, with_two_plants,
+  Cast, Entry, Operator, Settings, add_chemist, add_corporate, count_of, enter, enter_six_samples,
+  expect_refused, get_count, ids_on_all_pages, post_sample, post_search, post_trial, put_inside,
+  save_old_search, set_up_plant, with_five_mornings, with_server, with_two_plants,
+  with_upgrade_from,
 }
 
 with scenarios
@@ -498,29 +497,21 @@ test "a saved search and a trial can use the ratio" {
 }
 
 test "samples from before the ratio could be searched are found and sorted like new ones" {
-  inserts: [sql.Sql; 3] = [
-    "insert into plant values ('north', 'North', 'UTC', '2027-03-02T06:00:00Z')",
+  stored: sql.Sql = """
+    insert into sample (
+      plant, taken_at, date, entered_by, ph, pressure_kpa, ratio_min, ratio_max, ph_min, ph_max,
+      ph_level, id, boiler, sodium_ug_l, phosphate_ug_l, ratio_level, out_of_band)
+    select 'north', '2026-03-10T08:00:00Z', '2026-03-10', 2, 9.40, 12000, 2.30, 2.80, 9.10, 9.90,
+      'within', *
+    from (values
+      (1773133200000417, 'B1', 3600, 5000, 'high', true),
+      (1773133201000082, 'B1', 3100, 5000, 'within', false),
+      (1773133202000935, 'B2', 2500, 5000, 'low', true),
+      (1773133203000260, 'B2', 3000, 0, 'undefined', true)) stored
     """
-      insert into account (name, role, plant, email)
-      values ('ann', 'chemist', 'north', 'ann@example.com')
-      """,
-    """
-      insert into sample (
-        plant, taken_at, date, entered_by, ph, pressure_kpa, ratio_min, ratio_max, ph_min, ph_max,
-        ph_level, id, boiler, sodium_ug_l, phosphate_ug_l, ratio_level, out_of_band)
-      select 'north', '2026-03-10T08:00:00Z', '2026-03-10', 2, 9.40, 12000, 2.30, 2.80, 9.10, 9.90,
-        'within', *
-      from (values
-        (1773133200000417, 'B1', 3600, 5000, 'high', true),
-        (1773133201000082, 'B1', 3100, 5000, 'within', false),
-        (1773133202000935, 'B2', 2500, 5000, 'low', true),
-        (1773133203000260, 'B2', 3000, 0, 'undefined', true)) stored
-      """,
-  ]
 
-  with_database(database.Migrations.steps[..29], inserts, () => {
+  with_upgrade_from(:before_ratio_search, stored, ann => {
     set_up_plant("south")
-    ann = with_token("ann", admin().post("/accounts/2/token", "").text_at("token"))
     cast = Cast { ann, sam: add_chemist("sam", "south"), cy: add_corporate("cy") }
     enter_lettered(cast, [:doubled, :zero, :souths])
     expect_searches_by_ratio(cast)

@@ -21,33 +21,6 @@ pub fn with_database(steps: [db.Step], inserts: [Sql], autostart: Bool = true, s
   test_db.run(main.main, steps, autostart, settings: settings, inserts: inserts, scene)
 }
 
-// An earlier build judged two of north's samples by other brackets. Sample 1 was in band and sample
-// 2 was flagged, and today's brackets would say the opposite of each. The scene is given Ann.
-pub fn with_samples_from_other_brackets(scene: fn(TestClient)) {
-  inserts: [Sql; 3] = [
-    "insert into plant values ('north', 'North', 'UTC', '2027-03-02T06:00:00Z')",
-    """
-      insert into account (name, role, plant, email)
-      values ('ann', 'chemist', 'north', 'ann@example.com')
-      """,
-    """
-      insert into sample (
-        plant, boiler, taken_at, date, entered_by, sodium_ug_l, phosphate_ug_l, ph, pressure_kpa,
-        ratio_min, ratio_max, ph_min, ph_max, ratio_level, ph_level, out_of_band)
-      values
-        ('north', 'B1', '2027-03-01T07:00:00Z', '2027-03-01', 2, 3600, 5000, 10.00, 12000,
-          2.60, 3.00, 9.50, 10.10, 'within', 'within', false),
-        ('north', 'B1', '2027-03-01T07:30:00Z', '2027-03-01', 2, 3000, 5000, 9.40, 12000,
-          2.60, 3.00, 9.50, 10.10, 'low', 'low', true)
-      """,
-  ]
-
-  first_release = database.Migrations.steps[..9]
-  with_database(first_release, inserts, () => {
-    scene(with_token("ann", admin().post("/accounts/2/token", "").text_at("token")))
-  })
-}
-
 pub fn with_token(name: Str, token: Str) -> TestClient {
   as_user(name).with_header("authorization", "Bearer {token}")
 }
@@ -223,6 +196,8 @@ pub fn post_trial(
   client.post("/plants/{plant}/bands/trial", body.finish())
 }
 
+// ## Plants, people and samples that many tests use
+
 // Their accounts are 2, 3 and 4.
 pub data Cast { ann: TestClient, sam: TestClient, cy: TestClient }
 
@@ -267,3 +242,48 @@ pub fn with_five_mornings(scene: fn(TestClient)) {
 // opposite.
 pub fn sample_h(taken_at: Str) -> Entry { Entry { taken_at, sodium_ug_l: 3_600 } }
 pub fn sample_w(taken_at: Str) -> Entry { Entry { taken_at, sodium_ug_l: 3_100 } }
+
+// ## What earlier builds left
+
+// Each had the first so many of today's migrations.
+pub table EarlierBuild | migrations: Size {
+  first                | 9
+  before_mail_outcomes | 21
+  before_ratio_search  | 29
+}
+
+pub fn EarlierBuild.steps(self) -> List<db.Step> { copy database.Migrations.steps[..@migrations] }
+
+// That build added north and its chemist Ann, and stored what `insert` does. Today's build has then
+// started on its database. The scene is given Ann.
+pub fn with_upgrade_from(build: EarlierBuild, insert: Sql, scene: fn(TestClient)) {
+  inserts: [Sql; 3] = [
+    "insert into plant values ('north', 'North', 'UTC', '2027-03-02T06:00:00Z')",
+    """
+      insert into account (name, role, plant, email)
+      values ('ann', 'chemist', 'north', 'ann@example.com')
+      """,
+    insert,
+  ]
+
+  with_database(build.steps(), inserts, () => {
+    scene(with_token("ann", admin().post("/accounts/2/token", "").text_at("token")))
+  })
+}
+
+// An earlier build judged two of north's samples by other brackets. Sample 1 was in band and sample
+// 2 was flagged, and today's brackets would say the opposite of each. The scene is given Ann.
+pub fn with_samples_from_other_brackets(scene: fn(TestClient)) {
+  stored: Sql = """
+    insert into sample (
+      plant, boiler, taken_at, date, entered_by, sodium_ug_l, phosphate_ug_l, ph, pressure_kpa,
+      ratio_min, ratio_max, ph_min, ph_max, ratio_level, ph_level, out_of_band)
+    values
+      ('north', 'B1', '2027-03-01T07:00:00Z', '2027-03-01', 2, 3600, 5000, 10.00, 12000,
+        2.60, 3.00, 9.50, 10.10, 'within', 'within', false),
+      ('north', 'B1', '2027-03-01T07:30:00Z', '2027-03-01', 2, 3000, 5000, 9.40, 12000,
+        2.60, 3.00, 9.50, 10.10, 'low', 'low', true)
+    """
+
+  with_upgrade_from(:first, stored, scene)
+}
