@@ -91,7 +91,11 @@ pub fn post_search(client: TestClient, name: Str, filter: Str, sort: Str = "") -
   client.post("/searches", body.finish())
 }
 
-// ## Filters
+// ## Searching
+
+pub const search_routes: [Str; 4] = [
+  "/samples", "/samples/count", "/searches/:id/samples", "/searches/:id/count",
+]
 
 pub fn get_count(client: TestClient, filter: Str) -> Reply {
   client.get("/samples/count?filter={filter.percent_encode()}")
@@ -223,12 +227,20 @@ pub fn enter_six_samples(cast: Cast) -> List<Int> {
   ]
 }
 
+// Ann has entered one sample whose ratio is high, and two that aren't flagged.
+pub fn with_one_high_sample(scene: fn(TestClient)) {
+  with_server(() => {
+    ann = north_chemist()
+    for sodium_ug_l in [3_600, 3_100, 3_100] { _ = enter(ann, Entry { sodium_ug_l }) }
+    scene(ann)
+  })
+}
+
 // North is in Chicago. The scene is given Ann, who has entered a sample of each of the boilers B1
 // to B5, taken at 08:00 there on 1 to 5 March 2026, with 3,100 to 3,104 µg/L of sodium.
 pub fn with_five_mornings(scene: fn(TestClient)) {
   with_server(() => {
-    set_up_plant("north", "America/Chicago")
-    ann = add_chemist("ann", "north")
+    ann = north_chemist("America/Chicago")
     for day in 1..=5 {
       taken_at = "2026-03-0{day}T08:00:00-06:00"
       _ = enter(ann, Entry { boiler: "B{day}", taken_at, sodium_ug_l: 3_099 + day })
