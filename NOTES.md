@@ -2,11 +2,7 @@
 
 ## Open questions for the owner
 
-**Should a copy of the mail that gets `550 5.4.5`, for a spent quota, be retried the same day?** The
-ticket to tidy up says that it already is, in its case 7. But the program from before that ticket,
-built with today's Stet, takes it as a refusal, just like `550 5.1.1`. The ticket also says to change
-no behavior, so it's still a refusal, and a mail that nobody got waits for the next morning. To retry
-it, leave that reply out where `send` returns `:refused`.
+None.
 
 ## Rules that must always hold
 
@@ -101,9 +97,10 @@ it, leave that reply out where `send` returns `:refused`.
   plant has no chemist, its flagged samples wait for the next one.
 - A flagged sample that's entered after its day's mail goes in the next one, under its own heading.
 - A mail lists up to 1,000 samples, with the latest dates first, and says how many more there are.
-- A copy is retried every few minutes if the relay is down, defers it, asks us to sign in (530), or
-  turns us away as we connect or sign in. Any other 5xx reply to its sender, its address or its text
-  refuses the copy. That's logged, and the copy isn't tried again that day.
+- A copy is retried every few minutes if the relay is down, defers it or won't let us sign in, or
+  gives a 5xx whose code says that the trouble isn't the mail's, such as `550 5.4.5` for a spent
+  quota. One that may be about the mail, such as `550 5.1.1` or a plain 554, refuses the copy. That's
+  logged, and the copy isn't tried again that day.
 - A mail is sent once the relay has taken any chemist's copy. It's then never offered again, even to
   a chemist whose copy was refused.
 - Each morning, a mail that the relay has taken for nobody goes to each of the plant's chemists who
