@@ -1,7 +1,7 @@
 import server/scenarios { Reply }
 import ./scenes {
-  Entry, Settings, count_of, expect_refused, get_count, north_chemist, post_sample, post_search,
-  put_inside, save_old_search, with_one_high_sample, with_server,
+  Entry, Settings, count_of, enter, expect_refused, get_count, north_chemist, post_sample,
+  post_search, put_inside, save_old_search, with_one_high_sample, with_server,
 }
 
 with scenarios
@@ -50,6 +50,19 @@ test "real levels are matched and sorted by, and an unknown plant or boiler matc
     }
 
     expect ann.get("/samples?sort=ratio_level").text_at("items.0.ratio_level") == "high"
+  })
+}
+
+test "levels are sorted alphabetically" {
+  with_server(() => {
+    ann = north_chemist()
+    for (sodium, phosphate) in [(3_100, 5_000), (3_100, 0), (2_500, 5_000), (3_600, 5_000)] {
+      _ = enter(ann, Entry { sodium_ug_l: sodium, phosphate_ug_l: phosphate })
+    }
+
+    page = ann.get("/samples?sort=ratio_level")
+    expect List.filled_by(4, i => page.text_at("items.{i}.ratio_level"))
+      == ["high", "low", "undefined", "within"]
   })
 }
 

@@ -2,8 +2,9 @@ import tasks
 import server/scenarios { Reply, TestClient, served_routes }
 import ./label { Label }
 import ./scenes {
-  add_corporate, enter_six_samples, expect_refused, ids_on_all_pages, post_search, search_routes,
-  with_five_mornings, with_one_high_sample, with_server, with_two_plants,
+  Entry, add_corporate, boilers_on, enter, enter_six_samples, expect_refused, ids_on_all_pages,
+  north_chemist, post_search, search_routes, with_five_mornings, with_one_high_sample, with_server,
+  with_two_plants,
 }
 
 with scenarios
@@ -83,8 +84,42 @@ test "a bad filter, sort order or page is refused" {
   })
 }
 
-fn boilers_on(page: Reply) -> Text {
-  List.filled_by(page.int_at("items.size"), i => page.text_at("items.{i}.boiler")).join(" ")
+test "`=` and `in` match a name's case, while the other comparisons ignore that of A to Z" {
+  with_server(() => {
+    ann = north_chemist()
+    for boiler in ["B1", "b1", "B12", "Котёл 1"] { _ = enter(ann, Entry { boiler }) }
+    for (filter, boilers) in [
+      (`boiler = "b1"`, "b1"),
+      (`boiler in ("b1")`, "b1"),
+      (`boiler contains "b1"`, "B1 B12 b1"),
+      (`boiler starts_with "b"`, "B1 B12 b1"),
+      (`boiler like "b_"`, "B1 b1"),
+      (`boiler contains "Котёл"`, "Котёл 1"),
+      (`boiler contains "котёл"`, ""),
+    ] {
+      expect boilers_on(ann.get("/samples?sort=boiler&filter={filter.percent_encode()}")) == boilers
+    }
+  })
+}
+
+test "of several mistakes, the 400 is for `ratio`, or else the first level, or else `date`" {
+  with_server(() => {
+    cy = add_corporate("cy")
+    for (filter, field) in [
+      (`date < taken_at and ph_level = "hi" and ratio = 2`, "ratio"),
+      (`date < taken_at and ph_level = "hi"`, "ph_level"),
+      ("colour = 1 and date < taken_at", "date"),
+      (`ph_level = "hi" or ratio_level = "hi"`, "ph_level"),
+      (`ratio_level = "hi" or ph_level = "hi"`, "ratio_level"),
+      ("ph_level = ratio_level", "ph_level"),
+      ("ratio_level = ph_level", "ratio_level"),
+    ] {
+      // A sort order that can't be read comes after all of those.
+      for sort in ["", "id;drop"] {
+        expect_refused(cy.get("/samples?sort={sort}&filter={filter.percent_encode()}"), field)
+      }
+    }
+  })
 }
 
 fn expect_next_refused(reply: Reply) {
@@ -111,6 +146,15 @@ test "a `next` is refused with another sort order, except by a count" {
 
     unsorted = ann.get("/samples?limit=2").text_at("next")
     expect boilers_on(ann.get("/samples?sort=-taken_at&after={unsorted}")) == "B3 B2 B1"
+  })
+}
+
+test "a `next` is tied to its sort order as it was asked for, and not to its filter" {
+  with_five_mornings(ann => {
+    after = "after={ann.get("/samples?sort=taken_at&limit=2").text_at("next")}"
+    filter = `boiler != "B4"`.percent_encode()
+    expect boilers_on(ann.get("/samples?sort=taken_at&filter={filter}&{after}")) == "B3 B5"
+    expect_next_refused(ann.get("/samples?sort=taken_at,id&{after}"))
   })
 }
 
@@ -165,6 +209,15 @@ test "a search with an unknown parameter is refused, though a count takes a list
     expect_refused(ann.get("/samples/count?filtre=out_of_band"), "filtre")
     expect ann.get("/samples/count?filter=out_of_band&sort=boiler&limit=5").int_at("count") == 1
     expect ann.get("/samples/count?sort=colour&limit=0&after=nonsense").int_at("count") == 3
+  })
+}
+
+test "an unknown parameter's refusal says whether it's a search's, and a plain list ignores one" {
+  with_server(() => {
+    ann = north_chemist()
+    expect_refused(ann.get("/samples?x=1"), "x", "x: this search has no such parameter")
+    expect_refused(ann.get("/bands?x=1"), "x", "x: this route has no such parameter")
+    expect ann.get("/plants/north/bands?x=1").status() == 200
   })
 }
 

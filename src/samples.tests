@@ -3,8 +3,8 @@ import tasks
 import server/scenarios { TestClient, checkpoint, move_clock }
 import server/test_db
 import ./scenes {
-  Entry, add_chemist, add_corporate, admin, copy_sample, enter, ids_on_all_pages, north_chemist,
-  post_sample, run_sql, set_up_plant, with_samples_from_other_brackets, with_server,
+  Entry, add_chemist, add_corporate, admin, copy_sample, enter, expect_refused, ids_on_all_pages,
+  north_chemist, post_sample, run_sql, set_up_plant, with_samples_from_other_brackets, with_server,
 }
 
 with scenarios
@@ -222,6 +222,21 @@ test "a sample isn't taken for a retry unless its chemist, its key and its value
     move_clock(25h)
     expect post_sample(anns_key, Entry { ph: 9.5 }).json_at("ph") == "9.50"
     expect stored_count() == 6
+  })
+}
+
+test "an impossible time is refused before its key is looked at, and doesn't use the key up" {
+  with_server(() => {
+    ann = north_chemist().with_header("idempotency-key", "k")
+    impossible = Entry { taken_at: "2999-01-01T00:00:00Z" }
+    expect_refused(post_sample(ann, impossible), "taken_at")
+    first = post_sample(ann)
+    expect first.status() == 201
+    expect_refused(post_sample(ann, impossible), "taken_at")
+    changed = post_sample(ann, Entry { ph: 9.5 })
+    expect changed.status() == 409 and changed.text_at("code") == "key_reused"
+    retry = post_sample(ann)
+    expect retry.status() == 201 and retry.body == first.body and stored_count() == 1
   })
 }
 

@@ -105,6 +105,10 @@ pub fn count_of(client: TestClient, filter: Str) -> Int {
   get_count(client, filter).int_at("count")
 }
 
+pub fn boilers_on(page: Reply) -> Text {
+  List.filled_by(page.int_at("items.size"), i => page.text_at("items.{i}.boiler")).join(" ")
+}
+
 // The reply has to be a 400 that names the field, and ends with the advice.
 pub fn expect_refused(reply: Reply, field: Str, advice: Str = "") {
   expect reply.status() == 400 and reply.text_at("field") == field
