@@ -8,7 +8,8 @@ import server/test_db
 import ./database
 import ./scenes {
   EarlierBuild, Entry, add_chemist, add_corporate, admin, copy_sample, enter, north_chemist,
-  post_sample, run_sql, set_up_plant, with_database, with_samples_from_other_brackets, with_server,
+  post_sample, queue_old_copy, run_sql, set_up_plant, with_database,
+  with_samples_from_other_brackets, with_server,
 }
 
 with scenarios
@@ -491,12 +492,6 @@ test "a copy that's refused as the morning begins doesn't keep the mail from ano
   })
 }
 
-fn queue_copy(delivery: Delivery) {
-  with db.Pool = db.new_pool(), db.Db = test_db.of_scene() {
-    db.transaction(tx => Deliveries {}.add(edit tx, "north", delivery))
-  }
-}
-
 // The mail of the 24th was sent to Ann, and the 25th's was sent to Al and is queued for Ann. The
 // 26th's is queued for both, the 27th's is older than the table of digests, and the 28th's waits.
 test "of the mails that an earlier build left, just those that nobody got are offered again" {
@@ -515,8 +510,7 @@ test "of the mails that an earlier build left, just those that nobody got are of
 
   with_database(EarlierBuild.before_mail_outcomes.steps(), inserts, autostart: false, () => {
     for (account, day) in [(2, 25), (2, 26), (3, 26), (2, 27)] {
-      date = Date { year: 2027, month: 2, day }
-      queue_copy(Delivery { account, date })
+      queue_old_copy(account, "2027-02-{day}")
     }
 
     since = checkpoint()

@@ -3,6 +3,7 @@
 import json
 import sql { Sql }
 import server/db { Schema }
+import server/jobs_sql
 import server/scenarios { Reply, TestClient, as_user, mail_relay_address }
 import server/test_db
 import ./chemistry { Bracket, bracket }
@@ -266,6 +267,7 @@ pub table EarlierBuild | migrations: Size {
   first                | 9
   before_mail_outcomes | 21
   before_ratio_search  | 29
+  before_tidying       | 30
 }
 
 pub fn EarlierBuild.steps(self) -> List<db.Step> { copy database.Migrations.steps[..@migrations] }
@@ -302,4 +304,20 @@ pub fn with_samples_from_other_brackets(scene: fn(TestClient)) {
     """
 
   with_upgrade_from(:first, stored, scene)
+}
+
+// The queue of the mail's copies, as every earlier build had it. It's written out again, so that a
+// change to the code's doesn't change both.
+data OldCopy is json.Json { account: Int, date: Text }
+data OldQueue {}
+
+OldQueue is jobs_sql.Queue<Text> {
+  name = "digests"
+  Value = OldCopy
+}
+
+pub fn queue_old_copy(account: Int, date: Str) {
+  with db.Pool = db.new_pool(), db.Db = test_db.of_scene() {
+    db.transaction(tx => OldQueue {}.add(edit tx, "north", OldCopy { account, date }))
+  }
 }
