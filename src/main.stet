@@ -17,6 +17,7 @@ import ./accounts
 import ./bands
 import ./database
 import ./digests
+import ./fields
 import ./plants
 import ./queries
 import ./samples
@@ -27,7 +28,7 @@ import ./trials
 claim never uses access.own_samples except [samples.try_to_store]
 
 // Every filter and sort order is applied to rows that the caller may see.
-claim never uses db_query.table except [queries.sample_table]
+claim never uses db_query.table except [fields.sample_table]
 
 // A search can be slow, so it's only ever run in a slot, and can't take every connection.
 claim before queries.page(_, _, _, _, _) inside slots.run_when_free { true }

@@ -1,6 +1,5 @@
 // Filters, sorts, pages and counts the samples that a caller may see.
 import codec
-import decimal { Unbounded }
 import error
 import filters { Value }
 import json { Json }
@@ -16,6 +15,7 @@ import server/verbs { Verbs }
 import ./access { Samples, Viewer }
 import ./chemistry { phosphate_mg_per_mole, sodium_mg_per_mole }
 import ./date_filters
+import ./fields
 import ./level_filters
 import ./ratio_filters
 import ./ratio_keys
@@ -27,62 +27,6 @@ pub fn add_routes(edit router: http.Router<Text>) {
     group.read("GET /samples", list_samples)
     group.read("GET /samples/count", count_samples)
   })
-}
-
-data Searched is Row { sample: Sample, ratio: Text? }
-
-// The ratio isn't stored, so it's the same for a sample of any age, and a query that doesn't use it
-// doesn't work it out. This is its key, as in ratio_keys.stet. With `/` in place of `div`, Postgres
-// would choose how many places to keep, and equal ratios might not tie.
-fn with_ratios(rows: sql.Rows<Samples>) -> sql.Rows<Searched> {
-  """
-    select *, 1e-18 * div(
-      1e18 * (sodium_ug_l * {phosphate_mg_per_mole}),
-      nullif(phosphate_ug_l, 0) * {sodium_mg_per_mole}) as ratio
-    from {rows}
-    """
-}
-
-fn ratio_key(value: Value) -> Value {
-  match value {
-    :int(whole) => :decimal(ratio_keys.key_for(Unbounded.of_int(whole)))
-    :decimal(number) => :decimal(ratio_keys.key_for(number))
-    else => panic("ratio_filters.check refuses anything else")
-  }
-}
-
-fn sample_table(viewer: Viewer) -> db_query.Table {
-  claim before db_query.table<Searched>(rows, _, _, _, _) {
-    any access.visible_samples(asker) returned visible {
-      identical(asker, viewer) and identical(rows, with_ratios(visible))
-    }
-  }
-
-  db_query.table(
-    with_ratios(access.visible_samples(viewer)),
-    fields: [
-      column("id", :int),
-      column("plant", :text),
-      column("boiler", :text),
-      column("taken_at", :time),
-      column("date", :date),
-      column("entered_by", :int),
-      column("sodium_ug_l", :int),
-      column("phosphate_ug_l", :int),
-      column("ph", :decimal),
-      column("pressure_kpa", :int),
-      column<Searched>("ratio", :decimal).compared_by(column("ratio", :decimal), ratio_key),
-      column("band_table", :int),
-      column("ratio_min", :decimal),
-      column("ratio_max", :decimal),
-      column("ph_min", :decimal),
-      column("ph_max", :decimal),
-      column("ratio_level", :text),
-      column("ph_level", :text),
-      column("out_of_band", :bool),
-    ],
-    rule: filters.everything(),  // The rows are already only the viewer's.
-  )
 }
 
 const newest_first: Str = "-taken_at"
@@ -104,7 +48,7 @@ pub fn build(viewer: Viewer, filter: Str, sort: Str = "") -> Query {
     key.null_is_smallest = key.descending and key.path == ["ratio"]
   }
 
-  db_query.build("samples", parsed, order, _ => sample_table(viewer))
+  db_query.build("samples", parsed, order, _ => fields.sample_table(viewer))
 }
 
 pub type Paging = owned.Wanted<200>
