@@ -48,7 +48,7 @@ fn ratio_key(value: Value) -> Value {
   match value {
     :int(whole) => :decimal(ratio_keys.key_for(Unbounded.of_int(whole)))
     :decimal(number) => :decimal(ratio_keys.key_for(number))
-    else => panic("ratio_filters.check refuses anything else")
+    else => panic("filter_checks.parse refuses anything else")
   }
 }
 

@@ -14,10 +14,8 @@ import server/row
 import server/verbs { Verbs }
 import ./access { Samples, Viewer }
 import ./chemistry { phosphate_mg_per_mole, sodium_mg_per_mole }
-import ./date_filters
 import ./fields
-import ./level_filters
-import ./ratio_filters
+import ./filter_checks
 import ./ratio_keys
 import ./samples { Sample, SampleView }
 import ./turns
@@ -36,11 +34,10 @@ fn parse_order(sort: Str) -> List<filters.Sort> {
 }
 
 // Fails with a 400 that says what's wrong with the filter or the sort order. Either may be blank.
+// A client gets just the first 400, so it sees the order of these steps: the filter's text and
+// rules, then the sort order's text, and then the library's checks, as for an unknown field.
 pub fn build(viewer: Viewer, filter: Str, sort: Str = "") -> Query {
-  parsed = if filter.is_blank() { filters.everything() } else { filters.parse(filter) }
-  ratio_filters.check(parsed)
-  level_filters.check(parsed)
-  date_filters.check(parsed)
+  parsed = filter_checks.parse(filter)
   var order = parse_order(sort)
 
   // Samples with no ratio come last in both directions.

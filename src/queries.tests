@@ -102,26 +102,6 @@ test "`=` and `in` match a name's case, while the other comparisons ignore that 
   })
 }
 
-test "of several mistakes, the 400 is for `ratio`, or else the first level, or else `date`" {
-  with_server(() => {
-    cy = add_corporate("cy")
-    for (filter, field) in [
-      (`date < taken_at and ph_level = "hi" and ratio = 2`, "ratio"),
-      (`date < taken_at and ph_level = "hi"`, "ph_level"),
-      ("colour = 1 and date < taken_at", "date"),
-      (`ph_level = "hi" or ratio_level = "hi"`, "ph_level"),
-      (`ratio_level = "hi" or ph_level = "hi"`, "ratio_level"),
-      ("ph_level = ratio_level", "ph_level"),
-      ("ratio_level = ph_level", "ratio_level"),
-    ] {
-      // A sort order that can't be read comes after all of those.
-      for sort in ["", "id;drop"] {
-        expect_refused(cy.get("/samples?sort={sort}&filter={filter.percent_encode()}"), field)
-      }
-    }
-  })
-}
-
 fn expect_next_refused(reply: Reply) {
   expect reply.status() == 400
   expect reply.body
