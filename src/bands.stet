@@ -12,8 +12,8 @@ import server/verbs { Verbs }
 import ./access { BandTables, Chemist, Corporate, Plants, Viewer }
 import ./chemistry { Brackets, Proposal }
 import ./label { Label }
+import ./parameters
 import ./plants
-import ./queries
 import ./samples
 
 pub fn add_routes(edit router: http.Router<Text>) {
@@ -69,7 +69,7 @@ pub fn in_force(chemist: Chemist, edit tx: Tx, at: Moment) -> InForce {
 data Wanted is http.Query { plant: Text?, at: Moment? }
 
 fn show_brackets(viewer: Viewer, edit tx: Tx, request: http.Request, wanted: Wanted) -> Brackets {
-  queries.refuse_other_parameters(request, ["plant", "at"], "route")
+  parameters.check_route(request, ["plant", "at"])
   named = wanted.plant else viewer.own_plant() else return chemistry.stand_ins
   plant = plants.find(viewer, edit tx, Id<Plants>(named)).id.value
   found = table_at(edit tx, access.visible_band_tables(viewer, plant), wanted.at else Clock.now())

@@ -5,7 +5,6 @@ import filters { Value }
 import json { Json }
 import sha256
 import sql { Row }
-import url
 import server/db { Page, Tx }
 import server/db_query { Query, column }
 import server/http { SignedIn }
@@ -16,6 +15,7 @@ import ./access { Samples, Viewer }
 import ./chemistry { phosphate_mg_per_mole, sodium_mg_per_mole }
 import ./fields
 import ./filter_checks
+import ./parameters
 import ./ratio_keys
 import ./samples { Sample, SampleView }
 import ./turns
@@ -107,19 +107,8 @@ pub fn count(viewer: Viewer, edit tx: Tx, query: Query) -> Count {
   Count { count: subtotals.sum(each => each.count) }
 }
 
-// The library ignores a parameter that no input reads, so a misspelled search would be answered as
-// if it had asked something else.
-pub fn refuse_other_parameters(request: http.Request, known: [Str], what: Literal = "search") {
-  query = request.target().cut('?').1 else return
-  for parameter in url.parse_query(query) {
-    if not known.has(parameter.name) {
-      fail error.with_field(error.bad_request("this {what} has no such parameter"), parameter.name)
-    }
-  }
-}
-
 // A count takes them all too, so that it can be given a list's query.
-const parameters: [Str; 4] = ["filter", "sort", "limit", "after"]
+const known_parameters: [Str; 4] = ["filter", "sort", "limit", "after"]
 
 data Wanted is http.Query { filter: Text = "", sort: Text = "" }
 
@@ -129,11 +118,11 @@ fn list_samples(
   wanted: Wanted,
   paging: Paging,
 ) -> Page<SampleView> {
-  refuse_other_parameters(request, parameters)
+  parameters.check_search(request, known_parameters)
   turns.in_turn(caller, (viewer, tx) => page(viewer, edit tx, wanted.filter, wanted.sort, paging))
 }
 
 fn count_samples(caller: SignedIn<Text>, request: http.Request, wanted: Wanted) -> Count {
-  refuse_other_parameters(request, parameters)
+  parameters.check_search(request, known_parameters)
   turns.in_turn(caller, (viewer, tx) => count(viewer, edit tx, build(viewer, wanted.filter)))
 }

@@ -11,6 +11,7 @@ import server/row_ids { Id }
 import server/verbs { Verbs }
 import ./access { Searches, Viewer }
 import ./label { Label }
+import ./parameters
 import ./queries { Count, Paging }
 import ./samples { SampleView }
 import ./turns
@@ -61,7 +62,7 @@ fn find_search(viewer: Viewer, edit tx: Tx, id: Id<Searches>) -> Search {
 }
 
 // A count takes both too, so that it can be given a list's query.
-const parameters: [Str; 2] = ["limit", "after"]
+const known_parameters: [Str; 2] = ["limit", "after"]
 
 fn list_matches(
   caller: SignedIn<Text>,
@@ -69,7 +70,7 @@ fn list_matches(
   id: Id<Searches>,
   paging: Paging,
 ) -> Page<SampleView> {
-  queries.refuse_other_parameters(request, parameters)
+  parameters.check_search(request, known_parameters)
   turns.in_turn(caller, (viewer, tx) => {
     search = find_search(viewer, edit tx, id)
     queries.page(viewer, edit tx, search.filter, search.sort, paging)
@@ -77,7 +78,7 @@ fn list_matches(
 }
 
 fn count_matches(caller: SignedIn<Text>, request: http.Request, id: Id<Searches>) -> Count {
-  queries.refuse_other_parameters(request, parameters)
+  parameters.check_search(request, known_parameters)
   turns.in_turn(caller, (viewer, tx) => {
     search = find_search(viewer, edit tx, id)
     queries.count(viewer, edit tx, queries.build(viewer, search.filter))

@@ -9,6 +9,7 @@ import server/verbs { Verbs }
 import ./access { Plants, Viewer }
 import ./bands
 import ./chemistry { Brackets, Proposal, Reading, phosphate_mg_per_mole, sodium_mg_per_mole }
+import ./parameters
 import ./plants
 import ./queries
 import ./turns
@@ -26,7 +27,7 @@ fn run_trial(
   id: Id<Plants>,
   trial: Trial,
 ) -> Effect {
-  queries.refuse_other_parameters(request, [], "route")
+  parameters.check_route(request, [])
   turns.in_turn(caller, (viewer, tx) => {
     plant = plants.find(viewer, edit tx, id).id.value
     brackets = bands.check_brackets(trial.brackets)
