@@ -2,7 +2,6 @@
 import error
 import json { Json }
 import sql { Row }
-import time { Date }
 import server/db { Page, Tx }
 import server/http { Created }
 import server/owned
@@ -14,7 +13,7 @@ import ./chemistry { Brackets, Proposal }
 import ./label { Label }
 import ./parameters
 import ./plants
-import ./samples
+import ./times
 
 pub fn add_routes(edit router: http.Router<Text>) {
   router.query("GET /bands", show_brackets)
@@ -96,11 +95,6 @@ pub fn check_brackets(proposal: Proposal) -> Brackets {
 
 data NewTable is Json { effective_from: Moment, reason: Label, brackets: Proposal }
 
-// An offset can carry a time into the year 10000, which a reply couldn't write like `taken_at`.
-const end_of_9999: Moment = Date { year: 9999, month: 12, day: 31 }.start_of_day() + 24h
-
-fn is_possible_start(start: Moment) -> Bool { samples.earliest_time <= start < end_of_9999 }
-
 fn set_table(
   corporate: Corporate,
   edit tx: Tx,
@@ -108,12 +102,8 @@ fn set_table(
   new: NewTable,
 ) -> Created<BandTable> {
   plant = plants.find(corporate.viewer, edit tx, id).id.value
-  start = error.check_field(
-    "effective_from",
-    if is_possible_start(new.effective_from) { some(new.effective_from) } else { none },
-    "can't be before 1900, or after 9999",
-  )
-
+  start = new.effective_from
+  times.check_effective_from(start)
   brackets = json.AsText(check_brackets(new.brackets))
   tables = access.band_tables_to_change(corporate, plant)
   if tx.one<Int>("select id from {tables} where effective_from = {start}") is not none {

@@ -16,6 +16,7 @@ import ./bands { InForce }
 import ./chemistry { Band, Level, Reading, Thousandths, Verdict }
 import ./label { Label }
 import ./plants { Plant }
+import ./times
 
 pub fn add_routes(edit router: http.Router<Text>) {
   // The library would compare a retry's bytes, so the handler looks at the key itself.
@@ -103,14 +104,6 @@ pub fn Sample.view_for(self, viewer: Viewer) -> SampleView {
 
 data NewSample is Json { boiler: Label, taken_at: Moment, reading: Flat<Reading> }
 
-pub const earliest_time: Moment = Date { year: 1900, month: 1, day: 1 }.start_of_day()
-const allowed_clock_error = 5m
-
-// A mistyped year in the future would keep a flagged sample out of the daily mail until then.
-fn is_possible_time(taken_at: Moment, now: Moment) -> Bool {
-  earliest_time <= taken_at <= now + allowed_clock_error
-}
-
 type KeyText = Text where not it.is_empty(), "can't be empty"
 data RetryKey { idempotency_key: KeyText? }
 RetryKey is http.Header { null_is_none = false }
@@ -170,12 +163,8 @@ fn add_sample(
 
   claim if succeeds { result.value.plant == chemist.plant }
 
-  taken_at = error.check_field(
-    "taken_at",
-    if is_possible_time(new.taken_at, Clock.now()) { some(new.taken_at) } else { none },
-    "can't be in the future, or before 1900",
-  )
-
+  taken_at = new.taken_at
+  times.check_taken_at(taken_at, Clock.now())
   plant = row.required(tx.one<Plant>("select * from {access.own_plant(chemist)}"))
   reading = new.reading.value
   request_hash = retry.idempotency_key.map(key => hash_request(chemist.id, key, new))
