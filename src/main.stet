@@ -31,7 +31,7 @@ claim never uses access.own_samples except [samples.try_to_store]
 claim never uses db_query.table except [fields.sample_table]
 
 // A search can be slow, so it's only ever run in a slot, and can't take every connection.
-claim before queries.page(_, _, _, _, _) inside slots.run_when_free { true }
+claim before queries.page(_, _, _, _) inside slots.run_when_free { true }
 claim before queries.count(_, _, _) inside slots.run_when_free { true }
 claim before trials.count(_, _, _, _, _) inside slots.run_when_free { true }
 

@@ -73,7 +73,7 @@ fn list_matches(
   parameters.check_search(request, known_parameters)
   turns.in_turn(caller, (viewer, tx) => {
     search = find_search(viewer, edit tx, id)
-    queries.page(viewer, edit tx, search.filter, search.sort, paging)
+    queries.page(viewer, edit tx, queries.build(viewer, search.filter, search.sort), paging)
   })
 }
 

@@ -31,7 +31,7 @@ fn run_trial(
   turns.in_turn(caller, (viewer, tx) => {
     plant = plants.find(viewer, edit tx, id).id.value
     brackets = bands.check_brackets(trial.brackets)
-    count(viewer, edit tx, plant, queries.build(viewer, trial.filter else ""), brackets)
+    count(viewer, edit tx, plant, queries.build(viewer, trial.filter else "").query, brackets)
   })
 }
 
