@@ -8,8 +8,10 @@ limits src/main.stet
 
   // One file says which rows a statement can reach. Plain SQL can reach any.
   only src/access may use server/tables
-  only src/digests may use src/access.plants_for_digest, src/access.plant_for_digest
-  only src/digests may use src/access.chemists_for_digest, src/access.flagged_for_digest
-  only src/digests may use src/access.mark_for_digest, src/access.digests_of
-  only src/main, src/digests may use server/mail
+  only src/digests may use src/access.plants_for_digest, src/access.mark_for_digest
+  only src/digests, src/mailer may use src/access.plant_for_digest
+  only src/digests, src/deliveries may use src/access.digests_of
+  only src/digests, src/deliveries, src/mailer may use src/access.chemists_for_digest
+  only src/mailer may use src/access.flagged_for_digest
+  only src/main, src/mailer may use server/mail
   nobody may use db.unchecked

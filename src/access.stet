@@ -292,7 +292,7 @@ pub Searches is row_ids.Table {
 pub fn own_searches(viewer: Viewer) -> sql.Writable<Searches> { Searches.writable(viewer.owner) }
 
 // ## The daily digest
-// It has no caller, so package.stet lets only digests.stet use these.
+// It has no caller, so package.stet lets only the mail's own modules use these.
 
 pub type Digests {}
 

@@ -172,8 +172,7 @@ pub Migrations is db.Schema {
       "sample",
       "new.request_hash is not distinct from old.request_hash",
     ),
-    // `recipients` has the accounts that a digest was last queued for, less any whose copy the
-    // relay refused while it was unsent.
+    // deliveries.stet says what the columns of this table mean, including those added later.
     db.step(
       "create_digest",
       """
@@ -184,8 +183,8 @@ pub Migrations is db.Schema {
           primary key (plant, date))
         """,
     ),
-    // `is_sent` says that the relay has taken a copy. Earlier builds showed that by removing the
-    // copy's job. A digest whose copies they had all given up counts as sent too.
+    // Earlier builds showed that a copy was taken by removing its job. A digest whose copies they
+    // had all given up counts as sent too.
     db.step(
       "add_digest_outcome",
       """
@@ -279,8 +278,6 @@ pub Migrations is db.Schema {
           for each row execute function check_no_sample_under()
         """,
     ),
-    // This says when each account's copy was last refused, by the account's id. It replaces
-    // `refused_at`, which is left for an earlier build that's still serving.
     db.step(
       "add_digest_refusals",
       "alter table digest add column refusals jsonb not null default jsonb_build_object()",

@@ -1,5 +1,7 @@
+import json
 import sql
 import tasks
+import time
 import server/scenarios {
   Behavior, Checkpoint, TestClient, becomes_true, checkpoint, kill, last_as_reply, move_clock,
   set_peer, set_peer_behavior, start, wait,

@@ -18,6 +18,7 @@ import ./bands
 import ./database
 import ./digests
 import ./fields
+import ./mailer
 import ./plants
 import ./queries
 import ./samples
@@ -46,7 +47,7 @@ fn add_routes(edit router: http.Router<Text>, relay: mail.Relay, sender: smtp.Ad
   searches.add_routes(edit router)
   trials.add_routes(edit router)
   router.background(digests.queue_when_due)
-  router.background(() => digests.send_queued(relay, sender))
+  router.background(() => mailer.send_queued(relay, sender))
   router.health("/healthz", () => true)
 }
 
