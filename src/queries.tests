@@ -1,4 +1,3 @@
-import tasks
 import server/scenarios { TestClient }
 import ./scenes {
   Entry, add_corporate, boilers_on, enter, enter_six_samples, ids_on_all_pages, north_chemist,
