@@ -6,8 +6,8 @@ import server/scenarios
 import server/test_db
 import ./chemistry { Level, stand_ins }
 import ./scenes {
-  Entry, add_chemist, admin, copy_sample, enter, post_table, run_sql, set_up_plant, table_a,
-  with_server,
+  Entry, add_chemist, admin, copy_sample, enter, post_table, run_sql, set_up_plant, stored_samples,
+  table_a, with_server,
 }
 
 with scenarios
@@ -23,9 +23,7 @@ fn breaks(rule: Str, statement: sql.Statement) -> Bool {
 }
 
 // Adds a copy of the first sample, with the columns that are in this JSON object changed.
-fn insert_copy(changes: Str) -> sql.Statement {
-  copy_sample([-test_db.rows("select id from sample").size], changes)
-}
+fn insert_copy(changes: Str) -> sql.Statement { copy_sample([-stored_samples()], changes) }
 
 // Ann has entered it. Her account is 2, Al's at the same plant is 3, and Sam's at another is 4.
 fn with_a_sample(entry: Entry = Entry {}, scene: fn()) {

@@ -2,12 +2,10 @@
 import error
 import format { Flat }
 import json { Json }
-import sha256
 import sql { Row }
 import time { Date }
 import server/db { Tx }
 import server/http { Created }
-import server/repeats
 import server/row
 import server/row_ids { Id }
 import server/verbs { Verbs }
@@ -16,6 +14,7 @@ import ./bands { InForce }
 import ./chemistry { Band, Level, Reading, Thousandths, Verdict }
 import ./label { Label }
 import ./plants { Plant }
+import ./retries { Attempt, KeyHeader, RequestHash }
 import ./times
 
 pub fn add_routes(edit router: http.Router<Text>) {
@@ -104,44 +103,12 @@ pub fn Sample.view_for(self, viewer: Viewer) -> SampleView {
 
 data NewSample is Json { boiler: Label, taken_at: Moment, reading: Flat<Reading> }
 
-type KeyText = Text where not it.is_empty(), "can't be empty"
-data RetryKey { idempotency_key: KeyText? }
-RetryKey is http.Header { null_is_none = false }
-
-// A sample keeps a hash of its request, so a retry is recognized however late it comes.
-type RequestHash = [u8; 32]
-
-// A test has one of these written out, since a change would make earlier requests count as new.
-fn hash_request(account: Int, key: Str, new: NewSample) -> RequestHash {
-  sha256.sha256("{account} {json.quote(key)} {json.encode(new)}")
-}
-
-// Keeps a key for these values for a day. Returns false if it's already taken, and the request then
-// mustn't write.
-fn reserve_key(
-  chemist: Chemist,
-  edit tx: Tx,
-  request: http.Request,
-  key: Str,
-  new: NewSample,
-) -> Bool {
-  match tx.once(repeats.key(request, "{chemist.id}", key, compared: new), _ => true) {
-    :first(_) => true
-    :repeat(_) | :different => false
-    :running => fail repeats.still_running()
-  }
-}
-
-fn key_reused() -> error.Error {
-  error.new_with_cause(409, "That key was for another sample.", :key_conflict, code: "key_reused")
-}
-
 fn add_sample(
   chemist: Chemist,
   edit tx: Tx,
   request: http.Request,
   new: NewSample,
-  retry: RetryKey,
+  header: KeyHeader,
 ) -> Created<SampleView> {
   // What's stored is what was entered.
   claim before try_to_store(_, _, _, sample, _) {
@@ -163,38 +130,48 @@ fn add_sample(
 
   claim if succeeds { result.value.plant == chemist.plant }
 
-  taken_at = new.taken_at
-  times.check_taken_at(taken_at, Clock.now())
-  plant = row.required(tx.one<Plant>("select * from {access.own_plant(chemist)}"))
-  reading = new.reading.value
-  request_hash = retry.idempotency_key.map(key => hash_request(chemist.id, key, new))
-  if retry.idempotency_key is some(key) and not reserve_key(chemist, edit tx, request, key, new) {
-    earlier = find_earlier(chemist, edit tx, request_hash) else fail key_reused()
-    return Created(earlier.view())
-  }
+  times.check_taken_at(new.taken_at, Clock.now())
+  attempt = retries.begin(chemist, edit tx, request, header, new)
+  Created(store_or_find(chemist, edit tx, new, attempt).view())
+}
 
-  in_force = bands.in_force(chemist, edit tx, taken_at)
+// Returns the new sample, or the one that this request stored before. It stores before it looks, so
+// a new sample needs no lookup. This and `judge_and_store` are inline for `add_sample`'s claims.
+inline fn store_or_find(chemist: Chemist, edit tx: Tx, new: NewSample, attempt: Attempt) -> Sample {
+  // If the store fails and no sample has the hash, it's the new id that was taken. Only then does
+  // this go round, to draw another.
   loop {
-    sample = Sample {
-      id: new_id(),
-      plant: chemist.plant,
-      boiler: new.boiler,
-      taken_at,
-      date: plant.date_at(taken_at),
-      entered_by: chemist.id,
-      reading,
-      band_table: in_force.band_table,
-      verdict: chemistry.judge(in_force.brackets, reading),
+    if attempt.may_store and judge_and_store(chemist, edit tx, new, attempt.hash) is some(sample) {
+      return sample
     }
 
-    if try_to_store(chemist, edit tx, in_force, sample, request_hash) {
-      return Created(sample.view())
-    }
-
-    if find_earlier(chemist, edit tx, request_hash) is some(earlier) {
-      return Created(earlier.view())
-    }
+    if find_earlier(chemist, edit tx, attempt.hash) is some(earlier) { return earlier }
+    if not attempt.may_store { fail retries.key_reused() }
   }
+}
+
+// Returns none if `try_to_store` stored nothing.
+inline fn judge_and_store(
+  chemist: Chemist,
+  edit tx: Tx,
+  new: NewSample,
+  request_hash: RequestHash?,
+) -> Sample? {
+  plant = row.required(tx.one<Plant>("select * from {access.own_plant(chemist)}"))
+  in_force = bands.in_force(chemist, edit tx, new.taken_at)
+  sample = Sample {
+    id: new_id(),
+    plant: chemist.plant,
+    boiler: new.boiler,
+    taken_at: new.taken_at,
+    date: plant.date_at(new.taken_at),
+    entered_by: chemist.id,
+    reading: new.reading.value,
+    band_table: in_force.band_table,
+    verdict: chemistry.judge(in_force.brackets, new.reading.value),
+  }
+
+  if try_to_store(chemist, edit tx, in_force, sample, request_hash) { sample } else { none }
 }
 
 // The millisecond of entry, and then three random digits. A series would let a chemist count other

@@ -155,6 +155,8 @@ pub fn run_sql(statement: sql.Statement) {
   }
 }
 
+pub fn stored_samples() -> Size { test_db.rows("select id from sample").size }
+
 // Adds a copy of the first sample that was entered, under each of these ids. `changes` is a JSON
 // object of other columns to change.
 pub fn copy_sample(ids: List<Int>, changes: Str = `{}`) -> sql.Statement {
