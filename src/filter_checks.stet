@@ -1,7 +1,7 @@
 // Reads a filter, and refuses the uses of a field that the library would take, but that would leave
 // out samples without warning.
 import error
-import filters { Comparison, Filter, Name, Operand, Value }
+import filters { Comparison, Filter, Operand, Value }
 import ./chemistry { Level }
 import ./fields { Field }
 

@@ -77,6 +77,8 @@ pub fn enter(chemist: TestClient, entry: Entry = Entry {}) -> Int {
   post_sample(chemist, entry).int_at("id")
 }
 
+// ## Searching
+
 // Follows a list to its end, and returns the ids. `path` has to have a query.
 pub fn ids_on_all_pages(client: TestClient, path: Str, limit: Int = 2) -> List<Int> {
   var ids = List<Int>(), after = ""
@@ -91,8 +93,6 @@ pub fn post_search(client: TestClient, name: Str, filter: Str, sort: Str = "") -
   body = json.object().put("name", name).put("filter", filter).put("sort", sort)
   client.post("/searches", body.finish())
 }
-
-// ## Searching
 
 pub const search_routes: [Str; 4] = [
   "/samples", "/samples/count", "/searches/:id/samples", "/searches/:id/count",
@@ -264,7 +264,7 @@ pub fn sample_w(taken_at: Str) -> Entry { Entry { taken_at, sodium_ug_l: 3_100 }
 
 // ## What earlier builds left
 
-// Each had the first so many of today's migrations.
+// `migrations` is how many of today's steps that build had.
 pub table EarlierBuild | migrations: Size {
   first                | 9
   before_mail_outcomes | 21
