@@ -15,7 +15,7 @@ data Mistake { rule: Rule, field: Field }
 pub fn parse(text: Str) -> Filter {
   if text.is_blank() { return filters.everything() }
   filter = filters.parse(text)
-  if mistakes_in(filter).min_by(each => Int(each.rule)) is some(first) {
+  if first_mistake(filter) is some(first) {
     fail error.with_field(error.bad_request("{first.advice()}"), first.field.name)
   }
 
@@ -38,30 +38,40 @@ fn Mistake.advice(self) -> Literal {
 // A comparison is as it was written, whichever side the field is on. `a != b` is `not a = b`.
 type Use = compared(Comparison, read Operand) | in_list([Value]) | tested_for_null | as_relation
 
-// These are from left to right.
-fn mistakes_in(filter: Filter) -> List<Mistake> {
+fn first_mistake(filter: Filter) -> Mistake? {
   match filter {
-    :all_of(parts) | :any_of(parts) | :none_of(parts) => parts.flat_map(part => mistakes_in(part))
+    :all_of(parts) | :any_of(parts) | :none_of(parts) => {
+      var first: Mistake? = none
+      for part in parts { first = first_of(first, first_mistake(part)) }
+      first
+    }
     :compare(left, how, right) =>
-      check_use(left, :compared(how, right)) + check_use(right, :compared(how, left))
-    :one_of(operand, values) => check_use(operand, :in_list(values))
-    :is_null(operand) => check_use(operand, :tested_for_null)
-    :exists(name, inner) => check_use(:field(name), :as_relation) + mistakes_in(inner)
+      first_of(mistake_in(left, :compared(how, right)), mistake_in(right, :compared(how, left)))
+    :one_of(operand, values) => mistake_in(operand, :in_list(values))
+    :is_null(operand) => mistake_in(operand, :tested_for_null)
+    :exists(name, inner) => first_of(mistake_in(:field(name), :as_relation), first_mistake(inner))
   }
 }
 
+// This goes by their rules, and then from left to right.
+fn first_of(left: Mistake?, right: Mistake?) -> Mistake? {
+  on_left = left else return right
+  on_right = right else return left
+  if Int(on_right.rule) < Int(on_left.rule) { right } else { left }
+}
+
 // The library refuses an unknown field later.
-fn check_use(operand: Operand, use: Use) -> List<Mistake> {
-  :field(name) = operand else return []
-  field = Field.from_name(name.text) else return []
+fn mistake_in(operand: Operand, use: Use) -> Mistake? {
+  :field(name) = operand else return none
+  field = Field.from_name(name.text) else return none
   (rule, is_allowed) = match field {
     :ratio => (Rule.ratio, is_number(operand) and use.suits_ratio())
     :ratio_level | :ph_level => (Rule.level, use.suits_level(field))
     _ if field.kind is :date => (Rule.date, use.suits_date())
-    else => return []
+    else => return none
   }
 
-  if is_allowed { [] } else { [Mistake { rule, field }] }
+  if is_allowed { none } else { Mistake { rule, field } }
 }
 
 // ## The rules

@@ -42,12 +42,12 @@ pub fn page(viewer: Viewer, edit tx: Tx, selection: Selection, paging: Paging) -
     every item in result.items { viewer.may_see(item.plant) }
   }
 
-  Selection { query, order } = selection
+  tag = selection.order.tag()
   var wanted = paging.page()
-  wanted.after = wanted.after.map(after => order.cursor_in(after))
-  found = query.page_in<Sample>(edit tx, wanted)
+  wanted.after = wanted.after.map(after => tag.cursor_in(after))
+  found = selection.query.page_in<Sample>(edit tx, wanted)
   items = found.items.map(sample => sample.view_for(viewer))
-  Page { items, next: found.next.map(cursor => order.next_for(cursor)) }
+  Page { items, next: found.next.map(cursor => tag.next_for(cursor)) }
 }
 
 pub type Count { count: Int }

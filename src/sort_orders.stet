@@ -23,15 +23,17 @@ pub fn parse(text: Str) -> SortOrder {
 
 // The library's cursor says which fields it's for, but not their directions. So a `next` begins
 // with this, which is hashed because an order can be too long to repeat in a URL.
-fn SortOrder.tag(self) -> Text {
+pub type Tag { text: Text }
+
+pub fn SortOrder.tag(self) -> Tag {
   described = json.encode(@keys.map(key => (key.path, key.descending)))
-  codec.hex(sha256.sha256(described)[..8])
+  Tag { text: codec.hex(sha256.sha256(described)[..8]) }
 }
 
-pub fn SortOrder.next_for(self, cursor: Str) -> Text { @tag() + cursor }
+pub fn Tag.next_for(self, cursor: Str) -> Text { @text + cursor }
 
-pub fn SortOrder.cursor_in(self, next: Str) -> Text {
-  next.strip_prefix(@tag()) else fail error.bad_request(
+pub fn Tag.cursor_in(self, next: Str) -> Text {
+  next.strip_prefix(@text) else fail error.bad_request(
     "after has to be the value of next from an earlier page in this order"
   )
 }
